@@ -1,0 +1,17 @@
+# Notes
+
+## Open questions
+SPEC.md is silent on these. Each has the answer that the package gives today.
+
+- **What is level, as against undecided?** Failing to find a climb doesn't show that there is none. So the caller names a tolerance, and level means that the floors rule out a faster climb. A significant climb is called climbing however slow it is.
+- **Does one step up count as a climb?** The spec asks for a steady one, so a tied pair counts against it, and a single step between two flat stretches isn't climbing. A step between two noisy stretches can be, since counting pairs can't tell it from a climb.
+- **How long is a block?** The caller says, and it has to span at least one cleanup. The package doesn't look for the cleanups itself. A block that misses every trough has a peak for its floor, and rule 2 can't help then.
+
+## Rules that must always hold
+1. Each stored floor is exactly the lowest reading in its block, however often blocks have been joined, and no block with a reading lacks a floor.
+2. Taller peaks alone never get me a climbing verdict.
+3. After I declare a restart, nothing from before it counts.
+4. I'm given a time to the limit only when the climb passes the significance test.
+5. A floor that keeps rising is called climbing once there are enough blocks, and is never called level.
+6. I'm never told that there's time left when a climbing floor is already at the limit, and a range never runs backward.
+7. The detector doesn't leak: it keeps a fixed number of floors however long it runs.
