@@ -1,0 +1,7 @@
+const start = Moment.epoch()
+
+test "a sawtooth leaves only its troughs" {
+  var detector = Detector.new(start, Settings { block: 3m })
+  for minute, value in [10, 50, 90, 11, 60, 99, 12] { detector.add(start + minute * 1m, value) }
+  expect detector.floors().map(floor => floor.value) == [10, 11, 12]
+}
