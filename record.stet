@@ -1,10 +1,14 @@
-// Keeps the lowest reading of each block of time.
+// Keeps the lowest reading of each block of time, and joins neighboring blocks to make room.
 
 must not panic
 
 pub data Reading { at: Moment, value: Int }
 
 pub type Width = Duration where it > 0s
+
+// A join can halve the blocks, and the strictest test needs eight to be left. The upper limit is
+// there because a report holds a slope for every pair of floors, which at 1,024 takes 4 MB.
+pub type MaxBlocks = Int where 16 <= it <= 1024
 
 // Divides the time from `start` onward into blocks of equal width.
 pub data Grid { start: Moment, width: Width }
@@ -20,6 +24,7 @@ BeforeStart is Shown {
 
 pub type Record {
   pub readonly grid: Grid,
+  pub readonly max_blocks: MaxBlocks,
 
   // A block that has no readings has no entry, so a gap takes no room.
   pub readonly floors: List<Reading>,
@@ -29,22 +34,52 @@ pub type Record {
 }
   claim are_floors_of(@floors, @readings, @grid)
   claim every reading in @readings { reading.at >= @grid.start }
+  claim @floors.size <= @max_blocks
 
-pub fn Record.new(grid: Grid) -> Record {
-  claim result.grid == grid and result.floors.is_empty() and result.readings.is_empty()
+pub fn Record.new(grid: Grid, max_blocks: MaxBlocks) -> Record {
+  claim result.grid == grid and result.max_blocks == max_blocks
+  claim result.floors.is_empty() and result.readings.is_empty()
 
-  Record { grid, floors: [], readings: proof_only([]) }
+  Record { grid, max_blocks, floors: [], readings: proof_only([]) }
 }
 
 // Readings may come in any order, since a late one still belongs to just one block.
 pub fn Record.add(edit self, reading: Reading) fails BeforeStart {
   claim fails == (reading.at < old @grid.start)
   claim if succeeds { @readings == old @readings + [reading] } else { identical(self, old self) }
-  claim @grid.start == old @grid.start
+  claim @grid.start == old @grid.start and @max_blocks == old @max_blocks
+  claim terminates
 
   if reading.at < @grid.start { fail BeforeStart { at: reading.at, start: @grid.start } }
   lower_floor(edit @floors, reading, @grid, @readings)
   @readings = proof_only(@readings + [reading])
+
+  // If the readings are far apart, one doubling may find no neighbors to join.
+  while @floors.size > @max_blocks {
+    invariant are_floors_of(@floors, @readings, @grid)
+    decreases (1 << 60) - @grid.width.micros()
+
+    proof width_can_double(@floors, @readings, @grid)
+
+    wider = Grid { ..@grid, width: @grid.width * 2 }
+    joined = floors_of(@floors, wider)
+    proof joining_keeps_floors(@readings, @floors, @grid, joined, wider)
+    @floors = joined
+    @grid = wider
+  }
+}
+
+fn floors_of(readings: [Reading], grid: Grid) -> List<Reading> {
+  claim are_floors_of(result, readings, grid)
+
+  var floors = List<Reading>()
+  for index, reading in readings {
+    invariant are_floors_of(floors, readings[..index], grid)
+
+    lower_floor(edit floors, reading, grid, proof_only(readings[..index]))
+  }
+
+  floors
 }
 
 // Makes the reading its block's floor, unless that block already has a lower one.
@@ -99,4 +134,32 @@ pub spec fn lies_under(floor: Reading, reading: Reading, grid: Grid) -> Bool {
 
 pub spec fn block_of(reading: Reading, grid: Grid) -> Int {
   (reading.at.micros() - grid.start.micros()) / grid.width.micros()
+}
+
+// Many blocks fit in the calendar only if they're narrow, so doubling their width is exact.
+proof fn width_can_double(floors: [Reading], readings: [Reading], grid: Grid) {
+  require are_floors_of(floors, readings, grid), floors.size > 2
+  require every reading in readings { reading.at >= grid.start }
+  claim grid.width.micros() <= 1 << 59
+
+  prove readings.has(floors[0]) and block_of(floors[0], grid) >= 0
+  prove block_of(floors[1], grid) >= 1
+  prove block_of(floors[2], grid) >= 2
+}
+
+// Each block lies wholly inside one that's twice as wide, so the lowest of the floors there is the
+// lowest of the readings there.
+proof fn joining_keeps_floors(
+  readings: [Reading],
+  floors: [Reading],
+  grid: Grid,
+  joined: [Reading],
+  wider: Grid,
+) {
+  require wider.start == grid.start, wider.width.micros() == 2 * grid.width.micros()
+  require every reading in readings { reading.at >= grid.start }
+  require are_floors_of(floors, readings, grid), are_floors_of(joined, floors, wider)
+  claim are_floors_of(joined, readings, wider)
+
+  prove every reading in readings { block_of(reading, wider) == block_of(reading, grid) / 2 }
 }

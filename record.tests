@@ -1,9 +1,11 @@
+import random
+
 fn reading(second: Int, value: Int) -> Reading {
   Reading { at: Moment.epoch() + second * 1s, value }
 }
 
 fn record_of(readings: [Reading]) -> Record {
-  var record = Record.new(Grid { start: Moment.epoch(), width: 10s })
+  var record = Record.new(Grid { start: Moment.epoch(), width: 10s }, 16)
   for each_reading in readings { record.add(each_reading) }
   record
 }
@@ -28,4 +30,52 @@ test "a reading from before the start is refused, and changes nothing" {
   early = Reading { at: Moment.epoch() - 1us, value: 1 }
   expect record.add(early) fails BeforeStart { at: early.at, start: Moment.epoch() }
   expect record.floors == [reading(0, 5)]
+}
+
+test "neighbors are joined only when one block too many begins" {
+  var record = record_of(List.filled_by(16, block => reading(10 * block, 100 - block)))
+  expect record.grid.width == 10s and record.floors.size == 16
+
+  record.add(reading(160, 7))
+  expect record.grid.width == 20s
+  expect record.floors.map(floor => floor.value) == [99, 97, 95, 93, 91, 89, 87, 85, 7]
+}
+
+test "a stray reading from far in the future costs one block, and not the history" {
+  record = record_of([reading(0, 1), reading(10, 2), reading(90_000_000_000, 3), reading(20, 4)])
+  expect record.grid.width == 10s
+  expect record.floors.map(floor => floor.value) == [1, 2, 4, 3]
+}
+
+test "readings may span the whole calendar, from the narrowest block" {
+  first = Moment.epoch() - Duration.from_seconds(Int.max_value())
+  var record = Record.new(Grid { start: first, width: 1us }, 16)
+  for step in 0..=16 {
+    record.add(Reading { at: first + step * (1 << 56) * 1us, value: step })
+  }
+
+  expect record.floors.map(floor => floor.value) == [0, 2, 4, 6, 8, 10, 12, 14, 16]
+}
+
+// Looks at every reading, at each width in turn, until the blocks fit.
+fn plain_floors(readings: [Reading]) -> List<Reading> {
+  var seconds = 10
+  loop {
+    blocks = readings.sorted_by(r => r.at).group_by(r => r.at.seconds() / seconds).values()
+    if blocks.size <= 16 {
+      return blocks.filter_map(block => block.min_by(r => r.value))
+    }
+
+    seconds *= 2
+  }
+}
+
+test "the floors agree with a model that keeps every reading" (seed: Int, span: u16) {
+  var rng = random.new(seed), record = record_of([]), readings = List<Reading>()
+  for _ in 0..60 {
+    next = reading(rng.below(Int(span) + 200), rng.below(9) - 4)
+    record.add(next)
+    readings.push(next)
+    expect record.floors == plain_floors(readings)
+  }
 }

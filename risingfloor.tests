@@ -5,3 +5,9 @@ test "a sawtooth leaves only its troughs" {
   for minute, value in [10, 50, 90, 11, 60, 99, 12] { detector.add(start + minute * 1m, value) }
   expect detector.floors().map(floor => floor.value) == [10, 11, 12]
 }
+
+test "a long record has wider blocks, and no more of them" {
+  var detector = Detector.new(start, Settings { block: 1m })
+  for minute in 0..1000 { detector.add(start + minute * 1m, minute) }
+  expect detector.block_width() == 16m and detector.floors().size == 63
+}
