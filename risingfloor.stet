@@ -22,9 +22,13 @@ pub data Settings {
 }
 
 pub type Detector { pub readonly settings: Settings, record: Record }
+  claim @record.max_blocks == @settings.max_blocks
 
 // Begins a record at `start`, which is where the first block begins.
 pub fn Detector.new(start: Moment, settings: Settings) -> Detector {
+  claim result.settings == settings and result.start() == start
+  claim result.readings().is_empty() and result.floors().is_empty()
+
   grid = Grid { start, width: settings.block }
   Detector { settings, record: Record.new(grid, settings.max_blocks) }
 }
@@ -32,11 +36,38 @@ pub fn Detector.new(start: Moment, settings: Settings) -> Detector {
 // Takes a reading, in any unit. Readings may be late or unevenly spaced, but one from before the
 // record began is refused.
 pub fn Detector.add(edit self, at: Moment, value: Int) fails BeforeStart {
+  claim fails == (at < (old self).start())
+  claim if succeeds {
+    @readings() == (old self).readings() + [Reading { at, value }]
+  }
+
+  claim if fails { identical(self, old self) }
+  claim @start() == (old self).start() and @settings == old @settings
+
   @record.add(Reading { at, value })
 }
 
+// Declares that the watched program restarted at `at`. This forgets every reading so far, and
+// begins a new record with the same settings.
+pub fn Detector.restart(edit self, at: Moment) {
+  claim identical(self, Detector.new(at, old @settings))
+
+  self = Detector.new(at, @settings)
+}
+
+// When the current record began.
+pub fn Detector.start(self) -> Moment { @record.grid.start }
+
 // The lowest reading of each block that has any, oldest first.
-pub fn Detector.floors(self) -> [Reading] { @record.floors }
+pub fn Detector.floors(self) -> [Reading] {
+  claim record.are_floors_of(result, @readings(), Grid { start: @start(), width: @block_width() })
+  claim result.size <= @settings.max_blocks
+
+  @record.floors
+}
 
 // How wide each block is now.
-pub fn Detector.block_width(self) -> Duration { @record.grid.width }
+pub fn Detector.block_width(self) -> Width { @record.grid.width }
+
+// Every reading that the current record has accepted. This is only for claims.
+pub spec fn Detector.readings(self) -> [Reading] { @record.readings }
