@@ -1,0 +1,91 @@
+// Counts the rising and falling pairs among floors, and tests whether chance could explain the
+// count. This is the one-sided Mann-Kendall test.
+
+must not panic
+
+import ./record { Reading }
+
+// How often one test may find a climb in floors that only scatter at random. Its column is the
+// normal quantile of that chance, in thousandths and rounded up.
+pub table Significance | z_thousandths: Int {
+  one_in_40            | 1960
+  one_in_100           | 2327
+  one_in_1000          | 3091
+}
+
+// Each two floors are a pair, which is rising if the later floor is the higher.
+pub data Pairs { rising: Size, falling: Size, tied: Size }
+
+pub fn count_pairs(floors: [Reading]) -> Pairs {
+  proved require floors.size <= 1024
+  claim result.rising == rising_pairs(floors) and result.falling == falling_pairs(floors)
+  claim 2 * (result.rising + result.falling + result.tied) == floors.size * (floors.size - 1)
+
+  var rising = 0, falling = 0, tied = 0
+  for index, later in floors {
+    invariant rising == rising_pairs(floors[..index]) and falling == falling_pairs(floors[..index])
+    invariant tied >= 0 and 2 * (rising + falling + tied) == index * (index - 1)
+
+    lower = floors[..index].count(earlier => earlier.value < later.value)
+    higher = floors[..index].count(earlier => earlier.value > later.value)
+    rising += lower
+    falling += higher
+    tied += index - lower - higher
+  }
+
+  Pairs { rising, falling, tied }
+}
+
+// Whether the pairs among `blocks` floors show a steady climb. The usual test leaves ties out, but
+// then one step between two flat stretches would pass it, so here they count against a climb.
+pub fn Pairs.show_climb(self, blocks: Size, significance: Significance) -> Bool {
+  proved require blocks <= 1024
+
+  is_significant(@rising - @falling - @tied, blocks, significance)
+}
+
+// `lead` is how many more pairs are for a trend than against it. By chance alone it's close to
+// normal, with a variance of n(n - 1)(2n + 5) / 18. Both sides are squared so that the comparison
+// is exact, and the 1 is the continuity correction.
+pub fn is_significant(lead: Int, blocks: Size, significance: Significance) -> Bool {
+  proved require blocks <= 1024
+
+  if lead <= 1 { return false }
+
+  variance_times_18 = blocks * (blocks - 1) * (2 * blocks + 5)
+  z = significance.z_thousandths
+  excess = i128(lead - 1)
+  excess * excess >= (z * z * variance_times_18).ceil_div(18_000_000)
+}
+
+// The significance test, as the claims state it.
+pub spec fn passes_test(floors: [Reading], significance: Significance) -> Bool {
+  n = floors.size
+  rising = rising_pairs(floors)
+  not_rising = n * (n - 1) / 2 - rising
+  excess = 1000 * (rising - not_rising - 1)
+  z = significance.z_thousandths
+  excess > 0 and 18 * excess * excess >= z * z * n * (n - 1) * (2 * n + 5)
+}
+
+pub spec fn rising_pairs(floors: [Reading]) -> Int {
+  claim result >= 0
+
+  last = floors.last() else return 0
+  before = floors[..floors.size - 1]
+  rising_pairs(before) + before.count(floor => floor.value < last.value)
+}
+
+pub spec fn falling_pairs(floors: [Reading]) -> Int {
+  claim result >= 0
+
+  last = floors.last() else return 0
+  before = floors[..floors.size - 1]
+  falling_pairs(before) + before.count(floor => floor.value > last.value)
+}
+
+pub proof fn counts_decide_the_test(floors: [Reading], significance: Significance) {
+  require floors.size <= 1024
+  claim count_pairs(floors).show_climb(floors.size, significance)
+    == passes_test(floors, significance)
+}
