@@ -5,17 +5,33 @@ pub module
 
 must not panic
 
+import ./pairs
 import ./record { Grid, Record }
+import ./slope
+import ./trend
 
 pub type Width = record.Width
 pub type MaxBlocks = record.MaxBlocks
 pub type Reading = record.Reading
 pub type BeforeStart = record.BeforeStart
+pub type Significance = pairs.Significance
+pub type Pairs = pairs.Pairs
+pub type Slope = slope.Slope
+pub type Tolerance = trend.Tolerance
+pub type Verdict = trend.Verdict
+pub type Trend = trend.Trend
 
 pub data Settings {
   // The width of a block at first. Make it longer than the longest time between two cleanups, so
   // that every block has a trough.
   block: Width,
+
+  // The fastest climb that you could ignore, in the readings' unit. The verdict is level only once
+  // the floors rule out anything faster, so at 0, floors that scatter tend to stay undecided.
+  tolerance_per_hour: Tolerance,
+
+  // The default is strict because a detector is asked again and again, and each time is a chance.
+  significance: Significance = :one_in_1000,
 
   // When the record needs more blocks than this, neighbors are joined and the width doubles.
   max_blocks: MaxBlocks = 64,
@@ -55,6 +71,17 @@ pub fn Detector.restart(edit self, at: Moment) {
   self = Detector.new(at, @settings)
 }
 
+// Tests the floors of the finished blocks for a steady climb.
+pub fn Detector.trend(self) -> Trend {
+  claim (result.verdict == :climbing)
+    == pairs.passes_test(@finished_floors(), @settings.significance)
+  claim if result.verdict == :level {
+    result.slope is some(bounds) and bounds.high <= @settings.tolerance_per_hour
+  }
+
+  trend.judge(@finished_floors(), @settings.significance, @settings.tolerance_per_hour)
+}
+
 // When the current record began.
 pub fn Detector.start(self) -> Moment { @record.grid.start }
 
@@ -64,6 +91,14 @@ pub fn Detector.floors(self) -> [Reading] {
   claim result.size <= @settings.max_blocks
 
   @record.floors
+}
+
+// The floors that are judged. The newest block is left out because its trough may be yet to come,
+// and until then its floor is partway up a peak.
+pub fn Detector.finished_floors(self) -> [Reading] {
+  claim result == @floors()[..max(@floors().size - 1, 0)]
+
+  @record.floors[..max(@record.floors.size - 1, 0)]
 }
 
 // How wide each block is now.

@@ -1,19 +1,36 @@
+import random
+
 const start = Moment.epoch()
 
+fn detector_with(block: Width) -> Detector {
+  Detector.new(start, Settings { block, tolerance_per_hour: 10.0 })
+}
+
+// Takes a reading each minute of a program that cleans up every seventh minute. `floor` gives what
+// is in use at a minute, and `garbage` how fast the rest is piling up then.
+fn watch(minutes: Int, floor: fn(Int) -> Int, garbage: fn(Int) -> Int) -> Detector {
+  var detector = detector_with(10m)
+  for minute in 0..minutes {
+    detector.add(start + minute * 1m, floor(minute) + minute % 7 * garbage(minute))
+  }
+
+  detector
+}
+
 test "a sawtooth leaves only its troughs" {
-  var detector = Detector.new(start, Settings { block: 3m })
+  var detector = detector_with(3m)
   for minute, value in [10, 50, 90, 11, 60, 99, 12] { detector.add(start + minute * 1m, value) }
   expect detector.floors().map(floor => floor.value) == [10, 11, 12]
 }
 
 test "a long record has wider blocks, and no more of them" {
-  var detector = Detector.new(start, Settings { block: 1m })
+  var detector = detector_with(1m)
   for minute in 0..1000 { detector.add(start + minute * 1m, minute) }
   expect detector.block_width() == 16m and detector.floors().size == 63
 }
 
 test "a restart begins a new record, and keeps out stragglers from the old one" {
-  var detector = Detector.new(start, Settings { block: 1m })
+  var detector = detector_with(1m)
   for minute in 0..1000 { detector.add(start + minute * 1m, minute) }
 
   restarted = start + 1000m
@@ -23,4 +40,41 @@ test "a restart begins a new record, and keeps out stragglers from the old one" 
 
   detector.add(restarted, 5)
   expect detector.floors() == [Reading { at: restarted, value: 5 }]
+}
+
+test "a slow leak is found under peaks that dwarf it" {
+  trend = watch(3000, minute => 1000 + minute, _ => 1_000_000).trend()
+  expect trend.verdict == :climbing and trend.blocks == 37
+  expect trend.pairs == Pairs { rising: 666, falling: 0, tied: 0 }
+  expect trend.slope is some(rate) and rate.median.is_near(60.0, 1e-9)
+}
+
+test "a leak is found under peaks that shrink" {
+  expect watch(500, minute => minute, minute => 5000 - 10 * minute).trend().verdict == :climbing
+}
+
+test "ever taller peaks over a flat floor are level" {
+  expect watch(each(81, 500, 3000), _ => 1000, minute => 100 * minute).trend().verdict == :level
+}
+
+test "the newest block isn't judged until a later one begins" {
+  var detector = watch(80, minute => minute, _ => 100)
+  expect detector.trend().blocks == 7 and detector.trend().verdict == :undecided
+  detector.add(start + 80m, 0)
+  expect detector.trend().blocks == 8 and detector.trend().verdict == :climbing
+}
+
+test "a restart forgets a climb" {
+  var detector = watch(500, minute => minute, _ => 100)
+  detector.restart(start + 500m)
+  expect detector.trend() == detector_with(10m).trend()
+  expect detector.trend().verdict == :undecided
+}
+
+test "the height of the peaks makes no difference to a scattered floor" (seed: Int) {
+  var rng = random.new(seed)
+  floors = List.filled_by(100, _ => rng.below(100))
+  low_peaks = watch(700, minute => floors[minute / 7], _ => 100)
+  high_peaks = watch(700, minute => floors[minute / 7], minute => 100 + minute * rng.below(1000))
+  expect low_peaks.trend() == high_peaks.trend()
 }

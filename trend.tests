@@ -1,0 +1,33 @@
+import ./helpers { hourly }
+
+fn verdict_of(values: [Int], tolerance: Tolerance = 0.0) -> Verdict {
+  judge(hourly(values), :one_in_1000, tolerance).verdict
+}
+
+test verdict_of {
+  [], 0.0                       => :undecided
+  [5, 5, 5, 5, 5, 5, 5], 0.0    => :undecided
+  [5, 5, 5, 5, 5, 5, 5, 5], 0.0 => :level
+  [1, 2, 3, 4, 5, 6, 7], 9.0    => :undecided
+  [1, 2, 3, 4, 5, 6, 7, 8], 0.0 => :climbing
+  [1, 2, 3, 4, 5, 6, 7, 8], 9.0 => :climbing
+  [8, 7, 6, 5, 4, 3, 2, 1], 0.0 => :level
+}
+
+test "scattered floors are level only once they rule out more than the tolerance" {
+  scattered = List.filled_by(64, hour => hour * 37 % 101)
+  expect verdict_of(scattered[..10], 1.0) == :undecided
+  expect verdict_of(scattered, 1.0) == :level
+  expect verdict_of(scattered, 0.1) == :undecided
+}
+
+test "a leak that begins after a long flat stretch is never level, and is found in the end" {
+  flat_then_rising = List.filled_by(64, hour => max(hour - 31, 0))
+  expect verdict_of(flat_then_rising[..32]) == :level
+  for hours in 33..64 { expect verdict_of(flat_then_rising[..hours]) != :level }
+  expect verdict_of(flat_then_rising) == :climbing
+}
+
+test "a warm-up that has ended is level" {
+  expect verdict_of(List.filled_by(64, hour => min(hour, 4))) == :level
+}
