@@ -6,6 +6,7 @@ pub module
 must not panic
 
 import ./pairs
+import ./projection
 import ./record { Grid, Record }
 import ./slope
 import ./trend
@@ -20,6 +21,10 @@ pub type Slope = slope.Slope
 pub type Tolerance = trend.Tolerance
 pub type Verdict = trend.Verdict
 pub type Trend = trend.Trend
+pub type Range = projection.Range
+pub type Projection = projection.Projection
+
+pub const end_of_calendar: Moment = projection.end_of_calendar
 
 pub data Settings {
   // The width of a block at first. Make it longer than the longest time between two cleanups, so
@@ -80,6 +85,24 @@ pub fn Detector.trend(self) -> Trend {
   }
 
   trend.judge(@finished_floors(), @settings.significance, @settings.tolerance_per_hour)
+}
+
+// Projects when the floor will reach `limit`, or returns none unless the verdict is climbing. The
+// peaks will get there sooner, so leave room for them in the limit.
+pub fn Detector.projection(self, limit: Int) -> Projection? {
+  spec judged = @finished_floors()
+  claim (result is not none) == pairs.passes_test(judged, @settings.significance)
+  claim if result is some(found) {
+    (found is :reached) == (judged[judged.size - 1].value >= limit)
+  }
+
+  claim if result is some(:expected(range)) {
+    judged[judged.size - 1].at <= range.earliest <= range.likely <= range.latest
+  }
+
+  current = @trend()
+  if current.verdict != :climbing { return none }
+  projection.project(@finished_floors(), try current.slope, limit)
 }
 
 // When the current record began.

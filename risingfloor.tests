@@ -78,3 +78,26 @@ test "the height of the peaks makes no difference to a scattered floor" (seed: I
   high_peaks = watch(700, minute => floors[minute / 7], minute => 100 + minute * rng.below(1000))
   expect low_peaks.trend() == high_peaks.trend()
 }
+
+test "a steady leak is projected to the minute" {
+  detector = watch(3000, minute => 1000 + minute, _ => 1_000_000)
+  due = start + 9000m
+  expect detector.projection(10_000) == :expected(Range { earliest: due, likely: due, latest: due })
+  expect detector.projection(2000) == :reached
+}
+
+test "nothing is projected for a level floor, or for a climb that's too short to trust" {
+  expect watch(3000, _ => 1000, minute => minute).projection(each(0, 2000)) is none
+  expect watch(80, minute => minute, _ => 100).projection(each(0, 2000)) is none
+}
+
+test "the range holds the true time, for a leak whose floor scatters" {
+  var rng = random.new(7), held = 0
+  for _ in 0..200 {
+    detector = watch(400, minute => 100 * minute + rng.between(-5000, 5000), _ => 1_000_000)
+    :expected(range) = (detector.projection(100_000) else continue) else continue
+    if range.earliest <= start + 1000m <= range.latest { held += 1 }
+  }
+
+  expect held >= 196
+}
