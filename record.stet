@@ -48,6 +48,7 @@ pub fn Record.add(edit self, reading: Reading) fails BeforeStart {
   claim fails == (reading.at < old @grid.start)
   claim if succeeds { @readings == old @readings + [reading] } else { identical(self, old self) }
   claim @grid.start == old @grid.start and @max_blocks == old @max_blocks
+  claim if old @floors.size < @max_blocks { @grid == old @grid }
   claim terminates
 
   if reading.at < @grid.start { fail BeforeStart { at: reading.at, start: @grid.start } }
@@ -91,6 +92,7 @@ fn lower_floor(
 ) {
   proved require are_floors_of(floors, earlier, grid)
   claim are_floors_of(floors, earlier + [reading], grid)
+  claim floors.size <= old floors.size + 1
 
   block = grid.block_at(reading.at)
 

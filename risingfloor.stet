@@ -64,6 +64,9 @@ pub fn Detector.add(edit self, at: Moment, value: Int) fails BeforeStart {
 
   claim if fails { identical(self, old self) }
   claim @start() == (old self).start() and @settings == old @settings
+  claim if (old self).floors().size < @settings.max_blocks {
+    @block_width() == (old self).block_width()
+  }
 
   @record.add(Reading { at, value })
 }

@@ -1,0 +1,77 @@
+// States the harms that must never happen, in terms of readings and floors and without the
+// significance test. This file is only here for its proofs.
+
+import ./pairs { rising_pairs }
+import ./record { Grid, block_of }
+import ./risingfloor { Detector, Reading }
+
+// If the readings never go under some baseline, and come back to it in each finished block, then
+// no peaks at all can make the verdict climbing or get a time projected.
+pub proof fn peaks_alone_never_climb(detector: Detector, baseline: Int, limit: Int) {
+  require every reading in detector.readings() { reading.value >= baseline }
+  require every floor in detector.finished_floors() {
+    any trough in detector.readings() {
+      share_block(detector, trough, floor) and trough.value == baseline
+    }
+  }
+
+  claim detector.trend().verdict != :climbing and detector.projection(limit) is none
+
+  prove every floor in detector.finished_floors() { floor.value == baseline }
+
+  floors_that_never_rise_never_climb(detector, limit)
+}
+
+pub proof fn floors_that_never_rise_never_climb(detector: Detector, limit: Int) {
+  require never_rise(detector.finished_floors())
+  claim detector.trend().verdict != :climbing and detector.projection(limit) is none
+
+  no_pair_rises(detector.finished_floors())
+}
+
+pub proof fn floors_that_keep_rising_climb(detector: Detector, limit: Int) {
+  require keep_rising(detector.finished_floors()), detector.finished_floors().size >= 8
+  claim detector.trend().verdict == :climbing and detector.projection(limit) is not none
+
+  every_pair_rises(detector.finished_floors())
+}
+
+pub proof fn a_new_high_is_never_level(detector: Detector) {
+  require ends_on_highest(detector.finished_floors())
+  claim detector.trend().verdict != :level
+}
+
+spec fn share_block(detector: Detector, a: Reading, b: Reading) -> Bool {
+  grid = Grid { start: detector.start(), width: detector.block_width() }
+  block_of(a, grid) == block_of(b, grid)
+}
+
+spec fn never_rise(floors: [Reading]) -> Bool {
+  every j in 0..floors.size {
+    every i in 0..j { floors[i].value >= floors[j].value }
+  }
+}
+
+spec fn keep_rising(floors: [Reading]) -> Bool {
+  every j in 0..floors.size {
+    every i in 0..j { floors[i].value < floors[j].value }
+  }
+}
+
+spec fn ends_on_highest(floors: [Reading]) -> Bool {
+  every i in 0..floors.size - 1 { floors[i].value < floors[floors.size - 1].value }
+}
+
+proof fn no_pair_rises(floors: [Reading]) {
+  require never_rise(floors)
+  claim rising_pairs(floors) == 0
+
+  if floors.size > 0 { no_pair_rises(floors[..floors.size - 1]) }
+}
+
+proof fn every_pair_rises(floors: [Reading]) {
+  require keep_rising(floors)
+  claim 2 * rising_pairs(floors) == floors.size * (floors.size - 1)
+
+  if floors.size > 0 { every_pair_rises(floors[..floors.size - 1]) }
+}
