@@ -101,3 +101,20 @@ test "the range holds the true time, for a leak whose floor scatters" {
 
   expect held >= 196
 }
+
+test "any times and values give a finite slope, in any order" (readings: List<Reading>) {
+  dawn = start - (1 << 59) * 1us
+  settings = Settings { block: 1us, tolerance_per_hour: 0.0, max_blocks: 16 }
+  var forward = Detector.new(dawn, settings), backward = Detector.new(dawn, settings)
+
+  // These ensure that there are enough blocks, and that the extremes are among them.
+  var all = List.filled_by(16, step => Reading { at: dawn + step * (1 << 56) * 1us, value: step })
+  all.push(Reading { at: dawn, value: Int.min_value() })
+  all.push(Reading { at: end_of_calendar, value: Int.max_value() })
+  all.extend(readings)
+  for reading in all { forward.add(reading.at, reading.value) }
+  for reading in reverse all { backward.add(reading.at, reading.value) }
+
+  expect forward.floors() == backward.floors()
+  expect forward.trend().slope is some(rate) and rate.low.is_finite() and rate.high.is_finite()
+}
