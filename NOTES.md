@@ -13,5 +13,14 @@ SPEC.md is silent on these. Each has the answer that the package gives today.
 3. After I declare a restart, nothing from before it counts.
 4. I'm given a time to the limit only when the climb passes the significance test.
 5. A floor that keeps rising is called climbing once there are enough blocks, and is never called level.
-6. I'm never told that there's time left when a climbing floor is already at the limit, and a range never runs backward.
+6. I'm never told that there's time left when the newest finished floor is already at the limit, and a range never runs backward.
 7. The detector doesn't leak: it keeps a fixed number of floors however long it runs.
+
+## Other rules
+- Blocks are counted from the record's start, and a reading on a boundary belongs to the later block.
+- Of two equal lows in a block, the earlier is the floor. Slopes use the floors' own times.
+- A block with no readings has no floor, and doesn't count toward `max_blocks` or the test.
+- A block is finished once a later block has a reading. So a stray reading from far in the future costs no history, but until a restart, the block that's really being filled is judged too.
+- A restart forgets even the readings that are timed after it, and blocks go back to their first width.
+- The projected range covers the lines at the slope's two bounds, drawn both through the middle of the floors and from the newest finished one.
+- A projected time may already have passed, which means any moment now. One that's beyond the calendar is given as `end_of_calendar`.
