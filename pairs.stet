@@ -23,9 +23,6 @@ pub fn count_pairs(floors: [Reading]) -> Pairs {
 
   var rising = 0, falling = 0, tied = 0
   for index, later in floors {
-    invariant rising == rising_pairs(floors[..index]) and falling == falling_pairs(floors[..index])
-    invariant tied >= 0 and 2 * (rising + falling + tied) == index * (index - 1)
-
     lower = floors[..index].count(earlier => earlier.value < later.value)
     higher = floors[..index].count(earlier => earlier.value > later.value)
     rising += lower

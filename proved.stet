@@ -17,6 +17,7 @@ pub proof fn peaks_alone_never_climb(detector: Detector, baseline: Int, limit: I
 
   claim detector.trend().verdict != :climbing and detector.projection(limit) is none
 
+  // Each floor is a reading, so it isn't under the baseline, and it isn't over its block's trough.
   prove every floor in detector.finished_floors() { floor.value == baseline }
 
   floors_that_never_rise_never_climb(detector, limit)

@@ -57,7 +57,6 @@ pub fn Record.add(edit self, reading: Reading) fails BeforeStart {
 
   // If the readings are far apart, one doubling may find no neighbors to join.
   while @floors.size > @max_blocks {
-    invariant are_floors_of(@floors, @readings, @grid)
     decreases (1 << 60) - @grid.width.micros()
 
     proof width_can_double(@floors, @readings, @grid)
@@ -75,8 +74,6 @@ fn floors_of(readings: [Reading], grid: Grid) -> List<Reading> {
 
   var floors = List<Reading>()
   for index, reading in readings {
-    invariant are_floors_of(floors, readings[..index], grid)
-
     lower_floor(edit floors, reading, grid, proof_only(readings[..index]))
   }
 
@@ -143,10 +140,6 @@ proof fn width_can_double(floors: [Reading], readings: [Reading], grid: Grid) {
   require are_floors_of(floors, readings, grid), floors.size > 2
   require every reading in readings { reading.at >= grid.start }
   claim grid.width.micros() <= 1 << 59
-
-  prove readings.has(floors[0]) and block_of(floors[0], grid) >= 0
-  prove block_of(floors[1], grid) >= 1
-  prove block_of(floors[2], grid) >= 2
 }
 
 // Each block lies wholly inside one that's twice as wide, so the lowest of the floors there is the

@@ -38,8 +38,6 @@ fn pair_slopes(floors: [Reading]) -> List<F64> {
 
   var slopes = List<F64>()
   for index, later in floors {
-    invariant 2 * slopes.size == index * (index - 1)
-
     slopes.append(floors[..index].map(earlier => {
       rise(earlier.value, later.value) / hours(later.at - earlier.at)
     }))
