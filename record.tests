@@ -79,3 +79,6 @@ test "the floors agree with a model that keeps every reading" (seed: Int, span: 
     expect record.floors == plain_floors(readings)
   }
 }
+
+expect "{BeforeStart { at: Moment.epoch(), start: Moment.epoch() + 1h }}"
+  == "the reading at 1970-01-01T00:00:00.000Z is from before the record began, at 1970-01-01T01:00:00.000Z"
