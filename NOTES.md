@@ -5,6 +5,7 @@ SPEC.md is silent on these. Each has the answer that the package gives today.
 
 - **What is level, as against undecided?** Failing to find a climb doesn't show that there is none. So the caller names a tolerance, and level means that the floors rule out a faster climb. A significant climb is called climbing however slow it is.
 - **Does one step up count as a climb?** The spec asks for a steady one, so a tied pair counts against it, and a single step between two flat stretches isn't climbing. A step between two noisy stretches can be, since counting pairs can't tell it from a climb.
+- **When does a floor "keep rising" (rule 5), if the record as a whole doesn't climb?** When the newest finished floor is a new high, or the floors from some point onward pass the test at 1 in 1,000, whatever the caller's significance. Eight rising floors always do, and so do six rises after a flat stretch. The verdict is then undecided, since only the whole record can make it climbing. A shorter run under an older high can still be level, because noise makes those too.
 - **How long is a block?** The caller says, and it has to span at least one cleanup. The package doesn't look for the cleanups itself. A block that misses every trough has a peak for its floor, and rule 2 can't help then.
 
 ## Rules that must always hold

@@ -52,7 +52,7 @@ Adding a reading in order takes about 10 ns. A trend or a projection takes about
 The newest block is never judged, since its trough may be yet to come. The other floors get the one-sided Mann-Kendall test, with a tied pair counted against a climb, and the slope is the median of all their pairs' slopes (Theil-Sen).
 
 - **Climbing:** the floors pass the test.
-- **Level:** they don't, the slope's high bound is within the tolerance, and the newest of them isn't a new high. A falling floor is level too.
+- **Level:** they don't, the slope's high bound is within the tolerance, the newest of them isn't a new high, and no stretch that ends with it passes the test by itself, at `:one_in_1000`. A falling floor is level too.
 - **Undecided:** anything else, including too few blocks.
 
 ## Getting a true answer
@@ -67,7 +67,7 @@ The newest block is never judged, since its trough may be yet to come. The other
 - A reading is refused exactly when it's from before the record began, and then nothing changes. After a restart, the detector is the same as a new one.
 - If the readings never go under some baseline and come back to it in each finished block, no peaks can make the verdict climbing. Nor can floors that never rise.
 - The verdict is climbing, and a projection is given, exactly when the finished floors pass the test.
-- Eight or more finished floors that keep rising are called climbing, and floors that end on a new high are never called level.
+- Eight or more finished floors that keep rising are called climbing. Floors that end on a new high, or with eight that keep rising, are never called level, whatever came before.
 - A projection is `:reached` exactly when the newest finished floor is at the limit or over it. Otherwise its three times are in order, and none is before that floor.
 - Nothing in the package panics.
 

@@ -41,6 +41,28 @@ pub fn Pairs.show_climb(self, blocks: Size, significance: Significance) -> Bool 
   is_significant(@rising - @falling - @tied, blocks, significance)
 }
 
+// Whether the floors from some point onward would pass the test by themselves.
+pub fn ends_in_climb(floors: [Reading], significance: Significance) -> Bool {
+  proved require floors.size <= 1024
+  claim result == any from in 0..floors.size { passes_test(floors[from..], significance) }
+
+  // Each stretch is the one before it and one older floor, so no pair is counted twice.
+  var rising = 0
+  for from, oldest in reverse floors {
+    invariant rising == rising_pairs(floors[from..]) and rising <= 1024 * (floors.size - from)
+    invariant every later in from..floors.size { not passes_test(floors[later..], significance) }
+
+    proof rising_pairs_from_the_front(floors[from..])
+    proof lead_decides_the_test(floors[from..], significance)
+
+    rising += floors[from + 1..].count(later => later.value > oldest.value)
+    blocks = floors.size - from
+    if is_significant(2 * rising - blocks * (blocks - 1) / 2, blocks, significance) { return true }
+  }
+
+  false
+}
+
 // `lead` is how many more pairs are for a trend than against it. By chance alone it's close to
 // normal, with a variance of n(n - 1)(2n + 5) / 18. Both sides are squared so that the comparison
 // is exact, and the 1 is the continuity correction.
@@ -85,4 +107,19 @@ pub proof fn counts_decide_the_test(floors: [Reading], significance: Significanc
   require floors.size <= 1024
   claim count_pairs(floors).show_climb(floors.size, significance)
     == passes_test(floors, significance)
+}
+
+proof fn lead_decides_the_test(floors: [Reading], significance: Significance) {
+  require floors.size <= 1024, rising_pairs(floors) <= 1024 * floors.size
+
+  spec lead = 2 * rising_pairs(floors) - floors.size * (floors.size - 1) / 2
+  claim is_significant(lead, floors.size, significance) == passes_test(floors, significance)
+}
+
+proof fn rising_pairs_from_the_front(floors: [Reading]) {
+  require floors.size > 0
+  claim rising_pairs(floors)
+    == rising_pairs(floors[1..]) + floors[1..].count(later => later.value > floors[0].value)
+
+  if floors.size > 1 { rising_pairs_from_the_front(floors[..floors.size - 1]) }
 }

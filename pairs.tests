@@ -1,3 +1,4 @@
+import random
 import ./helpers { hourly }
 
 fn shows_climb(values: [Int], significance: Significance) -> Bool {
@@ -21,6 +22,18 @@ test "one step isn't a steady climb, but a staircase is" {
 
 test "a fall isn't a climb" {
   expect not shows_climb(List.filled_by(64, i => -i), :one_in_40)
+}
+
+test "floors end in a climb just when one of their last stretches passes the test" (
+  seed: Int,
+  significance: Significance,
+) {
+  var rng = random.new(seed)
+  onset = rng.below(30)
+  values = List.filled_by(rng.below(40), hour => max(hour - onset, 0) + rng.below(6))
+  var found = false
+  for from in 0..values.size { found = found or shows_climb(values[from..], significance) }
+  expect ends_in_climb(hourly(values), significance) == found
 }
 
 // Given the chance of each count of falling pairs among `blocks - 1` floors in a random order,

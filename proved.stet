@@ -1,9 +1,9 @@
 // States the harms that must never happen, in terms of readings and floors and without the
 // significance test. This file is only here for its proofs.
 
-import ./pairs { rising_pairs }
+import ./pairs { passes_test, rising_pairs }
 import ./record { Grid, block_of }
-import ./risingfloor { Detector, Reading }
+import ./risingfloor { Detector, Reading, Significance }
 
 // If the readings never go under some baseline, and come back to it in each finished block, then
 // no peaks at all can make the verdict climbing or get a time projected.
@@ -34,12 +34,23 @@ pub proof fn floors_that_keep_rising_climb(detector: Detector, limit: Int) {
   require keep_rising(detector.finished_floors()), detector.finished_floors().size >= 8
   claim detector.trend().verdict == :climbing and detector.projection(limit) is not none
 
-  every_pair_rises(detector.finished_floors())
+  rising_floors_pass(detector.finished_floors(), detector.settings.significance)
 }
 
 pub proof fn a_new_high_is_never_level(detector: Detector) {
   require ends_on_highest(detector.finished_floors())
   claim detector.trend().verdict != :level
+}
+
+// Nothing that came earlier can hide a run of rising floors, however high or long it was.
+pub proof fn a_rising_run_is_never_level(detector: Detector, from: Size) {
+  spec floors = detector.finished_floors()
+
+  require from + 8 <= floors.size, keep_rising(floors[from..])
+
+  claim detector.trend().verdict != :level
+
+  rising_floors_pass(floors[from..], :one_in_1000)
 }
 
 spec fn share_block(detector: Detector, a: Reading, b: Reading) -> Bool {
@@ -68,6 +79,13 @@ proof fn no_pair_rises(floors: [Reading]) {
   claim rising_pairs(floors) == 0
 
   if floors.size > 0 { no_pair_rises(floors[..floors.size - 1]) }
+}
+
+proof fn rising_floors_pass(floors: [Reading], significance: Significance) {
+  require keep_rising(floors), 8 <= floors.size <= 1024
+  claim passes_test(floors, significance)
+
+  every_pair_rises(floors)
 }
 
 proof fn every_pair_rises(floors: [Reading]) {

@@ -57,6 +57,24 @@ test "ever taller peaks over a flat floor are level" {
   expect watch(each(81, 500, 3000), _ => 1000, minute => 100 * minute).trend().verdict == :level
 }
 
+test "one early high floor doesn't make a later leak level, and the leak is found in the end" {
+  var detector = detector_with(1h)
+  detector.add(start, 900)
+  for hour in 1..=63 {
+    detector.add(start + hour * 1h, 100 + 60 * max(hour - 50, 0))
+  }
+
+  expect detector.finished_floors().last()?.value == 820
+  expect detector.trend().verdict == :undecided
+
+  for hour in 64..128 {
+    detector.add(start + hour * 1h, 100 + 60 * (hour - 50))
+    expect detector.trend().verdict != :level
+  }
+
+  expect detector.trend().verdict == :climbing
+}
+
 test "the newest block isn't judged until a later one begins" {
   var detector = watch(80, minute => minute, _ => 100)
   expect detector.trend().blocks == 7 and detector.trend().verdict == :undecided

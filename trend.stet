@@ -2,7 +2,7 @@
 
 must not panic
 
-import ./pairs { Pairs, Significance, count_pairs, passes_test }
+import ./pairs { Pairs, Significance, count_pairs, ends_in_climb, passes_test }
 import ./record { Reading }
 import ./slope { Slope }
 
@@ -30,6 +30,9 @@ pub fn judge(floors: [Reading], significance: Significance, tolerance: Tolerance
   claim (result.verdict == :climbing) == passes_test(floors, significance)
   claim if result.verdict == :climbing { result.slope is not none }
   claim if result.verdict == :level { result.slope is some(bounds) and bounds.high <= tolerance }
+  claim if result.verdict == :level {
+    every from in 0..floors.size { not passes_test(floors[from..], :one_in_1000) }
+  }
 
   proof pairs.counts_decide_the_test(floors, significance)
 
@@ -38,7 +41,7 @@ pub fn judge(floors: [Reading], significance: Significance, tolerance: Tolerance
   is_tolerable = estimate is some(bounds) and bounds.high <= tolerance
   verdict: Verdict = if counts.show_climb(floors.size, significance) {
     :climbing
-  } else if is_tolerable and not ends_on_new_high(floors) {
+  } else if is_tolerable and not may_have_begun_to_climb(floors) {
     :level
   } else {
     :undecided
@@ -47,7 +50,16 @@ pub fn judge(floors: [Reading], significance: Significance, tolerance: Tolerance
   Trend { verdict, blocks: floors.size, pairs: counts, slope: estimate }
 }
 
-// A long flat past outvotes a leak that has just begun, and would go on calling it level.
+// A long flat past outvotes a leak that has just begun, and would go on calling it level. A new
+// high is the soonest sign of one, but a single high floor in the past would hide that.
+fn may_have_begun_to_climb(floors: [Reading]) -> Bool {
+  proved require floors.size <= 1024
+
+  // Each stretch that's tried is another chance, so a looser test would often find a climb in
+  // noise.
+  ends_on_new_high(floors) or ends_in_climb(floors, :one_in_1000)
+}
+
 fn ends_on_new_high(floors: [Reading]) -> Bool {
   newest = floors.last() else return false
   floors[..floors.size - 1].all(floor => floor.value < newest.value)

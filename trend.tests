@@ -28,6 +28,29 @@ test "a leak that begins after a long flat stretch is never level, and is found 
   expect verdict_of(flat_then_rising) == :climbing
 }
 
+test "under an old high, a late climb isn't level once it passes the strictest test by itself" {
+  significance = each(Significance.all)
+  for rises in 0..=12 {
+    floors = hourly([900] + List.filled(50, 100) + List.filled_by(rises, hour => 160 + 60 * hour))
+    expected: Verdict = if rises < 6 { :level } else { :undecided }
+    expect judge(floors, significance, 10.0).verdict == expected
+  }
+}
+
+test "a late climb isn't level even if it dips or pauses as it goes" {
+  climb = each(
+    [5, 3, 9, 14, 12, 20, 26, 24, 31, 38, 45, 43],
+    [5, 5, 9, 9, 14, 14, 20, 20, 26, 26, 31, 31],
+  )
+  expect verdict_of(List.filled(50, 0) + climb, 1.0) == :undecided
+}
+
+test "a late climb that has stopped is level again in the end" {
+  floors = List.filled_by(1000, hour => (hour - 100).clamp(0, 10))
+  expect verdict_of(floors[..112], 1.0) == :undecided
+  expect verdict_of(floors, 1.0) == :level
+}
+
 test "a warm-up that has ended is level" {
   expect verdict_of(List.filled_by(64, hour => min(hour, 4))) == :level
 }
