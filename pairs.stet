@@ -18,8 +18,7 @@ pub data Pairs { rising: Size, falling: Size, tied: Size }
 
 pub fn count_pairs(floors: [Reading]) -> Pairs {
   proved require floors.size <= 1024
-  claim result.rising == rising_pairs(floors) and result.falling == falling_pairs(floors)
-  claim 2 * (result.rising + result.falling + result.tied) == floors.size * (floors.size - 1)
+  claim are_pairs_of(result, floors)
 
   var rising = 0, falling = 0, tied = 0
   for index, later in floors {
@@ -44,7 +43,7 @@ pub fn Pairs.show_climb(self, blocks: Size, significance: Significance) -> Bool 
 // Whether the floors from some point onward would pass the test by themselves.
 pub fn ends_in_climb(floors: [Reading], significance: Significance) -> Bool {
   proved require floors.size <= 1024
-  claim result == any from in 0..floors.size { passes_test(floors[from..], significance) }
+  claim result == last_stretch_passes(floors, significance)
 
   // Each stretch is the one before it and one older floor, so no pair is counted twice.
   var rising = 0
@@ -85,6 +84,17 @@ pub spec fn passes_test(floors: [Reading], significance: Significance) -> Bool {
   excess = 1000 * (rising - not_rising - 1)
   z = significance.z_thousandths
   excess > 0 and 18 * excess * excess >= z * z * n * (n - 1) * (2 * n + 5)
+}
+
+pub spec fn last_stretch_passes(floors: [Reading], significance: Significance) -> Bool {
+  any from in 0..floors.size { passes_test(floors[from..], significance) }
+}
+
+// The tied pairs are all those that neither rise nor fall.
+pub spec fn are_pairs_of(counts: Pairs, floors: [Reading]) -> Bool {
+  counts.rising == rising_pairs(floors)
+    and counts.falling == falling_pairs(floors)
+    and 2 * (counts.rising + counts.falling + counts.tied) == floors.size * (floors.size - 1)
 }
 
 pub spec fn rising_pairs(floors: [Reading]) -> Int {

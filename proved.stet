@@ -1,9 +1,10 @@
 // States the harms that must never happen, in terms of readings and floors and without the
 // significance test. This file is only here for its proofs.
 
-import ./pairs { passes_test, rising_pairs }
+import ./pairs { is_significant, passes_test, rising_pairs }
 import ./record { Grid, block_of }
 import ./risingfloor { Detector, Reading, Significance }
+import ./trend { ends_on_highest }
 
 // If the readings never go under some baseline, and come back to it in each finished block, then
 // no peaks at all can make the verdict climbing or get a time projected.
@@ -53,6 +54,25 @@ pub proof fn a_rising_run_is_never_level(detector: Detector, from: Size) {
   rising_floors_pass(floors[from..], :one_in_1000)
 }
 
+pub proof fn a_verdict_needs_enough_blocks(detector: Detector) {
+  spec has_enough = detector.finished_floors().size >= blocks_needed(detector.settings.significance)
+  claim (detector.trend().slope is not none) == has_enough
+  claim has_enough or detector.trend().verdict == :undecided
+
+  a_perfect_lead_needs_enough_blocks(
+    detector.finished_floors().size,
+    detector.settings.significance,
+  )
+}
+
+spec fn blocks_needed(significance: Significance) -> Int {
+  match significance {
+    :one_in_40 => 5
+    :one_in_100 => 6
+    :one_in_1000 => 8
+  }
+}
+
 spec fn share_block(detector: Detector, a: Reading, b: Reading) -> Bool {
   grid = Grid { start: detector.start(), width: detector.block_width() }
   block_of(a, grid) == block_of(b, grid)
@@ -68,10 +88,6 @@ spec fn keep_rising(floors: [Reading]) -> Bool {
   every j in 0..floors.size {
     every i in 0..j { floors[i].value < floors[j].value }
   }
-}
-
-spec fn ends_on_highest(floors: [Reading]) -> Bool {
-  every i in 0..floors.size - 1 { floors[i].value < floors[floors.size - 1].value }
 }
 
 proof fn no_pair_rises(floors: [Reading]) {
@@ -93,4 +109,10 @@ proof fn every_pair_rises(floors: [Reading]) {
   claim 2 * rising_pairs(floors) == floors.size * (floors.size - 1)
 
   if floors.size > 0 { every_pair_rises(floors[..floors.size - 1]) }
+}
+
+proof fn a_perfect_lead_needs_enough_blocks(blocks: Size, significance: Significance) {
+  require blocks <= 1024
+  claim is_significant(blocks * (blocks - 1) / 2, blocks, significance)
+    == (blocks >= blocks_needed(significance))
 }

@@ -81,11 +81,13 @@ pub fn Detector.restart(edit self, at: Moment) {
 
 // Tests the floors of the finished blocks for a steady climb.
 pub fn Detector.trend(self) -> Trend {
-  claim (result.verdict == :climbing)
-    == pairs.passes_test(@finished_floors(), @settings.significance)
-  claim if result.verdict == :level {
-    result.slope is some(bounds) and bounds.high <= @settings.tolerance_per_hour
-  }
+  spec judged = @finished_floors()
+  claim result.blocks == judged.size and pairs.are_pairs_of(result.pairs, judged)
+  claim identical(result.slope, slope.estimate(judged, @settings.significance))
+  claim (result.verdict == :climbing) == pairs.passes_test(judged, @settings.significance)
+  claim (result.verdict == :level)
+    == (trend.is_within(result.slope, @settings.tolerance_per_hour)
+      and trend.show_no_climb(judged, @settings.significance))
 
   trend.judge(@finished_floors(), @settings.significance, @settings.tolerance_per_hour)
 }

@@ -2,7 +2,7 @@
 
 must not panic
 
-import ./pairs { Pairs, Significance, count_pairs, ends_in_climb, passes_test }
+import ./pairs { Pairs, Significance, count_pairs, ends_in_climb, last_stretch_passes, passes_test }
 import ./record { Reading }
 import ./slope { Slope }
 
@@ -29,10 +29,8 @@ pub fn judge(floors: [Reading], significance: Significance, tolerance: Tolerance
   proved require floors.size <= 1024
   claim (result.verdict == :climbing) == passes_test(floors, significance)
   claim if result.verdict == :climbing { result.slope is not none }
-  claim if result.verdict == :level { result.slope is some(bounds) and bounds.high <= tolerance }
-  claim if result.verdict == :level {
-    every from in 0..floors.size { not passes_test(floors[from..], :one_in_1000) }
-  }
+  claim (result.verdict == :level)
+    == (is_within(result.slope, tolerance) and show_no_climb(floors, significance))
 
   proof pairs.counts_decide_the_test(floors, significance)
 
@@ -63,4 +61,18 @@ fn may_have_begun_to_climb(floors: [Reading]) -> Bool {
 fn ends_on_new_high(floors: [Reading]) -> Bool {
   newest = floors.last() else return false
   floors[..floors.size - 1].all(floor => floor.value < newest.value)
+}
+
+pub spec fn is_within(estimate: Slope?, tolerance: Tolerance) -> Bool {
+  estimate is some(bounds) and bounds.high <= tolerance
+}
+
+pub spec fn show_no_climb(floors: [Reading], significance: Significance) -> Bool {
+  not passes_test(floors, significance)
+    and not last_stretch_passes(floors, :one_in_1000)
+    and not ends_on_highest(floors)
+}
+
+pub spec fn ends_on_highest(floors: [Reading]) -> Bool {
+  every i in 0..floors.size - 1 { floors[i].value < floors[floors.size - 1].value }
 }
