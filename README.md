@@ -68,12 +68,12 @@ The newest block is never judged, since its trough may be yet to come. The other
 - If the readings never go under some baseline and come back to it in each finished block, no peaks can make the verdict climbing. Nor can floors that never rise.
 - The verdict is climbing, and a projection is given, exactly when the finished floors pass the test.
 - A trend's `blocks` and `pairs` are exactly those of the finished floors. It has a `slope` exactly when there are the 5, 6 or 8 blocks that the significance needs, and until then it's undecided.
-- The verdict is level exactly as Verdicts says, given the slope's high bound. That bound is only tested.
+- The verdict is level exactly as Verdicts says, given the slope's high bound. That bound's value is only tested, but enough floors that are flat or falling are always called level.
 - Eight or more finished floors that keep rising are called climbing. Floors that end on a new high, or with eight that keep rising, are never called level, whatever came before.
 - A projection is `:reached` exactly when the newest finished floor is at the limit or over it. Otherwise its three times are in order, and none is before that floor.
 - Nothing in the package panics.
 
 ## What's only tested
-- The slope and its bounds, that flat floors are called level, and the projected times themselves, which are worked out in floats.
+- The slope and its bounds, and the projected times themselves, which are worked out in floats.
 - That the test's threshold gives the chance that it names. It's compared with the exact chance for up to 64 blocks, which assumes floors that scatter independently.
 - That blocks are joined no further than needed, and that the order of arrival makes no difference.

@@ -4,6 +4,7 @@
 import ./pairs { is_significant, passes_test, rising_pairs }
 import ./record { Grid, block_of }
 import ./risingfloor { Detector, Reading, Significance }
+import ./slope { are_in_order, never_rise }
 import ./trend { ends_on_highest }
 
 // If the readings never go under some baseline, and come back to it in each finished block, then
@@ -29,6 +30,22 @@ pub proof fn floors_that_never_rise_never_climb(detector: Detector, limit: Int) 
   claim detector.trend().verdict != :climbing and detector.projection(limit) is none
 
   no_pair_rises(detector.finished_floors())
+}
+
+// A detector that stayed undecided for good would keep every other rule about healthy floors.
+pub proof fn floors_that_never_rise_are_level(detector: Detector) {
+  spec floors = detector.finished_floors()
+
+  require never_rise(floors), floors.size >= blocks_needed(detector.settings.significance)
+
+  claim detector.trend().verdict == :level
+
+  prove are_in_order(floors)
+  a_verdict_needs_enough_blocks(detector)
+  no_pair_rises(floors)
+  prove every from in 0..floors.size { not passes_test(floors[from..], :one_in_1000) } by {
+    no_pair_rises(floors[from..])
+  }
 }
 
 pub proof fn floors_that_keep_rising_climb(detector: Detector, limit: Int) {
@@ -76,12 +93,6 @@ spec fn blocks_needed(significance: Significance) -> Int {
 spec fn share_block(detector: Detector, a: Reading, b: Reading) -> Bool {
   grid = Grid { start: detector.start(), width: detector.block_width() }
   block_of(a, grid) == block_of(b, grid)
-}
-
-spec fn never_rise(floors: [Reading]) -> Bool {
-  every j in 0..floors.size {
-    every i in 0..j { floors[i].value >= floors[j].value }
-  }
 }
 
 spec fn keep_rising(floors: [Reading]) -> Bool {

@@ -15,6 +15,9 @@ pub fn estimate(floors: [Reading], significance: Significance) -> Slope? {
   proved require floors.size <= 1024
   spec pair_count = floors.size * (floors.size - 1) / 2
   claim (result is not none) == is_significant(pair_count, floors.size, significance)
+  claim if never_rise(floors) and are_in_order(floors) and result is some(bounds) {
+    bounds.high <= 0.0
+  }
 
   slopes = pair_slopes(floors).sorted()
 
@@ -35,24 +38,57 @@ pub fn estimate(floors: [Reading], significance: Significance) -> Slope? {
 fn pair_slopes(floors: [Reading]) -> List<F64> {
   proved require floors.size <= 1024
   claim 2 * result.size == floors.size * (floors.size - 1)
+  claim if never_rise(floors) and are_in_order(floors) {
+    every slope in result { slope <= 0.0 }
+  }
 
   var slopes = List<F64>()
   for index, later in floors {
-    slopes.append(floors[..index].map(earlier => {
-      rise(earlier.value, later.value) / hours(later.at - earlier.at)
-    }))
+    invariant if never_rise(floors) and are_in_order(floors) {
+      every slope in slopes { slope <= 0.0 }
+    }
+
+    slopes.append(floors[..index].map(earlier => slope_between(earlier, later)))
   }
 
   slopes
 }
 
-// This subtracts before it converts, so that a small change in a large value isn't rounded away.
-pub fn rise(from: Int, to: Int) -> F64 { F64(i128(to) - from) }
+fn slope_between(earlier: Reading, later: Reading) -> F64 {
+  claim if earlier.at < later.at and earlier.value >= later.value { result <= 0.0 }
 
-pub fn hours(duration: Duration) -> F64 { duration.float_seconds() / 3600.0 }
+  rise(earlier.value, later.value) / hours(later.at - earlier.at)
+}
+
+// This subtracts before it converts, so that a small change in a large value isn't rounded away.
+pub fn rise(from: Int, to: Int) -> F64 {
+  claim if to <= from { -1e20 <= result <= 0.0 }
+
+  // The prover only follows a conversion that's exact, as each of these is. Only their sum rounds.
+  change = i128(to) - from
+  F64(Int(change / (1 << 32))) * 4_294_967_296.0 + F64(Int(change % (1 << 32)))
+}
+
+pub fn hours(duration: Duration) -> F64 {
+  claim if duration > 0s { 1e-10 <= result <= 1e9 }
+
+  duration.float_seconds() / 3600.0
+}
 
 pub fn median(sorted: [F64]) -> F64 {
   proved require not sorted.is_empty()
 
   (sorted[(sorted.size - 1) / 2] + sorted[sorted.size / 2]) / 2.0
+}
+
+pub spec fn never_rise(floors: [Reading]) -> Bool {
+  every j in 0..floors.size {
+    every i in 0..j { floors[i].value >= floors[j].value }
+  }
+}
+
+pub spec fn are_in_order(floors: [Reading]) -> Bool {
+  every j in 0..floors.size {
+    every i in 0..j { floors[i].at < floors[j].at }
+  }
 }

@@ -27,6 +27,10 @@ test "a small climb in a huge value is still seen" {
   expect estimate(hourly(values), :one_in_1000)?.median == 1.0
 }
 
+test "a rise is the exact difference, rounded once" (from: Int, to: Int) {
+  expect rise(from, to).bits() == F64(i128(to) - from).bits()
+}
+
 test "the low bound is above zero just when the test passes" (seed: Int, wanted: Significance) {
   var rng = random.new(seed)
   scatter = rng.between(1, 40)
