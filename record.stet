@@ -29,18 +29,22 @@ pub type Record {
   // A block that has no readings has no entry, so a gap takes no room.
   pub readonly floors: List<Reading>,
 
-  // Every reading that was accepted. Only the proofs see this, and it takes no memory.
+  // Every reading that was accepted, and the grid before any join. Only the proofs see these, and
+  // they take no memory.
   pub readonly readings: ProofOnly<List<Reading>>,
+  pub readonly first_grid: ProofOnly<Grid>,
 }
   claim are_floors_of(@floors, @readings, @grid)
   claim every reading in @readings { reading.at >= @grid.start }
   claim @floors.size <= @max_blocks
+  claim @grid == doubled_to_fit(@first_grid, @readings, @max_blocks)
+  claim @grid == @first_grid or 2 * @floors.size > @max_blocks
 
 pub fn Record.new(grid: Grid, max_blocks: MaxBlocks) -> Record {
-  claim result.grid == grid and result.max_blocks == max_blocks
+  claim result.grid == grid and result.first_grid == grid and result.max_blocks == max_blocks
   claim result.floors.is_empty() and result.readings.is_empty()
 
-  Record { grid, max_blocks, floors: [], readings: proof_only([]) }
+  Record { grid, max_blocks, floors: [], readings: proof_only([]), first_grid: proof_only(grid) }
 }
 
 // Readings may come in any order, since a late one still belongs to just one block.
@@ -48,17 +52,23 @@ pub fn Record.add(edit self, reading: Reading) fails BeforeStart {
   claim fails == (reading.at < old @grid.start)
   claim if succeeds { @readings == old @readings + [reading] } else { identical(self, old self) }
   claim @grid.start == old @grid.start and @max_blocks == old @max_blocks
+  claim @first_grid == old @first_grid
   claim if old @floors.size < @max_blocks { @grid == old @grid }
   claim terminates
 
   if reading.at < @grid.start { fail BeforeStart { at: reading.at, start: @grid.start } }
+  proof a_reading_undoes_no_doubling(@first_grid, @readings, reading, @max_blocks)
   lower_floor(edit @floors, reading, @grid, @readings)
   @readings = proof_only(@readings + [reading])
 
   // If the readings are far apart, one doubling may find no neighbors to join.
   while @floors.size > @max_blocks {
     decreases (1 << 60) - @grid.width.micros()
+    invariant doubled_to_fit(@grid, @readings, @max_blocks)
+      == doubled_to_fit(@first_grid, @readings, @max_blocks)
+    invariant @grid == @first_grid or 2 * @floors.size > @max_blocks
 
+    proof one_floor_for_each_used_block(@floors, @readings, @grid)
     proof width_can_double(@floors, @readings, @grid)
 
     wider = Grid { ..@grid, width: @grid.width * 2 }
@@ -67,6 +77,8 @@ pub fn Record.add(edit self, reading: Reading) fails BeforeStart {
     @floors = joined
     @grid = wider
   }
+
+  proof one_floor_for_each_used_block(@floors, @readings, @grid)
 }
 
 fn floors_of(readings: [Reading], grid: Grid) -> List<Reading> {
@@ -135,6 +147,59 @@ pub spec fn block_of(reading: Reading, grid: Grid) -> Int {
   (reading.at.micros() - grid.start.micros()) / grid.width.micros()
 }
 
+// Doubles the width until the readings are in at most `max_blocks` blocks, and no further.
+pub spec fn doubled_to_fit(grid: Grid, readings: [Reading], max_blocks: MaxBlocks) -> Grid {
+  decreases (1 << 60) - grid.width.micros()
+
+  // Two blocks this wide cover the calendar, so the readings fit. It's here to end the recursion.
+  if grid.width.micros() > 1 << 59 { return grid }
+  if used_blocks(readings, grid).size <= max_blocks { return grid }
+  doubled_to_fit(Grid { ..grid, width: grid.width * 2 }, readings, max_blocks)
+}
+
+// The blocks that have a reading, each listed once.
+pub spec fn used_blocks(readings: [Reading], grid: Grid) -> [Int] {
+  claim result.all_distinct(block => block)
+  claim every reading in readings { result.has(block_of(reading, grid)) }
+  claim every block in result {
+    any reading in readings { block_of(reading, grid) == block }
+  }
+
+  last = readings.last() else return []
+  before = used_blocks(readings[..readings.size - 1], grid)
+  if before.has(block_of(last, grid)) { before } else { before + [block_of(last, grid)] }
+}
+
+proof fn one_floor_for_each_used_block(floors: [Reading], readings: [Reading], grid: Grid) {
+  require are_floors_of(floors, readings, grid)
+  claim floors.size == used_blocks(readings, grid).size
+
+  pigeonhole(floors, floor => block_of(floor, grid), used_blocks(readings, grid))
+  pigeonhole(
+    used_blocks(readings, grid),
+    block => block,
+    floors.map(floor => block_of(floor, grid)),
+  )
+}
+
+// A width that was too narrow stays too narrow, so `add` can go on from the width that it has.
+proof fn a_reading_undoes_no_doubling(
+  grid: Grid,
+  readings: [Reading],
+  next: Reading,
+  max_blocks: MaxBlocks,
+) {
+  decreases (1 << 60) - grid.width.micros()
+  claim doubled_to_fit(grid, readings + [next], max_blocks)
+    == doubled_to_fit(doubled_to_fit(grid, readings, max_blocks), readings + [next], max_blocks)
+
+  prove used_blocks(readings + [next], grid).size >= used_blocks(readings, grid).size
+
+  if grid.width.micros() <= 1 << 59 {
+    a_reading_undoes_no_doubling(Grid { ..grid, width: grid.width * 2 }, readings, next, max_blocks)
+  }
+}
+
 // Many blocks fit in the calendar only if they're narrow, so doubling their width is exact.
 proof fn width_can_double(floors: [Reading], readings: [Reading], grid: Grid) {
   require are_floors_of(floors, readings, grid), floors.size > 2
@@ -155,6 +220,11 @@ proof fn joining_keeps_floors(
   require every reading in readings { reading.at >= grid.start }
   require are_floors_of(floors, readings, grid), are_floors_of(joined, floors, wider)
   claim are_floors_of(joined, readings, wider)
+  claim floors.size <= 2 * joined.size
 
   prove every reading in readings { block_of(reading, wider) == block_of(reading, grid) / 2 }
+
+  first_halves = joined.map(floor => 2 * block_of(floor, wider))
+  second_halves = joined.map(floor => 2 * block_of(floor, wider) + 1)
+  pigeonhole(floors, floor => block_of(floor, grid), first_halves + second_halves)
 }

@@ -44,11 +44,13 @@ pub data Settings {
 
 pub type Detector { pub readonly settings: Settings, record: Record }
   claim @record.max_blocks == @settings.max_blocks
+  claim @record.first_grid == Grid { start: @record.grid.start, width: @settings.block }
 
 // Begins a record at `start`, which is where the first block begins.
 pub fn Detector.new(start: Moment, settings: Settings) -> Detector {
   claim result.settings == settings and result.start() == start
   claim result.readings().is_empty() and result.floors().is_empty()
+  claim result.block_width() == settings.block
 
   grid = Grid { start, width: settings.block }
   Detector { settings, record: Record.new(grid, settings.max_blocks) }
@@ -129,8 +131,18 @@ pub fn Detector.finished_floors(self) -> [Reading] {
   @record.floors[..max(@record.floors.size - 1, 0)]
 }
 
-// How wide each block is now.
-pub fn Detector.block_width(self) -> Width { @record.grid.width }
+// How wide each block is now. That's the first width, doubled just often enough for the readings to
+// fit in `max_blocks` blocks.
+pub fn Detector.block_width(self) -> Width {
+  spec first = Grid { start: @start(), width: @settings.block }
+  claim result == record.doubled_to_fit(first, @readings(), @settings.max_blocks).width
+
+  // So joining never leaves too few blocks for a verdict.
+  claim result == @settings.block or 2 * @floors().size > @settings.max_blocks
+  claim result == @settings.block or @finished_floors().size >= 8
+
+  @record.grid.width
+}
 
 // Every reading that the current record has accepted. This is only for claims.
 pub spec fn Detector.readings(self) -> [Reading] { @record.readings }
