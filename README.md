@@ -66,6 +66,7 @@ The newest block is never judged, since its trough may be yet to come. The other
 - Each stored floor is exactly the lowest accepted reading in its block, through any number of joins. Each block with a reading has one floor, and there are never more than `max_blocks`.
 - The width is `block`, doubled just often enough for the readings to fit in `max_blocks` blocks. Joining always leaves more than half that many floors, which is enough for a verdict.
  exactly when it's from before the record began, and then nothing changes. After a restart, the detector is the same as a new one.
+- Raising any readings other than the floors changes nothing: not the floors, the trend or a projection. Nor does the order in which readings arrive, or giving one twice.
 - If the readings never go under some baseline and come back to it in each finished block, no peaks can make the verdict climbing. Nor can floors that never rise.
 - The verdict is climbing, and a projection is given, exactly when the finished floors pass the test.
 - A trend's `blocks` and `pairs` are exactly those of the finished floors. It has a `slope` exactly when there are the 5, 6 or 8 blocks that the significance needs, and until then it's undecided.
@@ -77,4 +78,3 @@ The newest block is never judged, since its trough may be yet to come. The other
 ## What's only tested
 - The slope and its bounds, and the projected times themselves, which are worked out in floats.
 - That the test's threshold gives the chance that it names. It's compared with the exact chance for up to 64 blocks, which assumes floors that scatter independently.
-- That the order of arrival makes no difference.

@@ -2,7 +2,7 @@
 // significance test. This file is only here for its proofs.
 
 import ./pairs { is_significant, passes_test, rising_pairs }
-import ./record { Grid, block_of }
+import ./record { Grid, MaxBlocks, are_floors_of, block_of, doubled_to_fit, used_blocks }
 import ./risingfloor { Detector, Reading, Significance }
 import ./slope { are_in_order, never_rise }
 import ./trend { ends_on_highest }
@@ -23,6 +23,38 @@ pub proof fn peaks_alone_never_climb(detector: Detector, baseline: Int, limit: I
   prove every floor in detector.finished_floors() { floor.value == baseline }
 
   floors_that_never_rise_never_climb(detector, limit)
+}
+
+// However the floors scatter or drift, raising any of the other readings changes no answer.
+pub proof fn taller_peaks_change_nothing(detector: Detector, taller: Detector, limit: Int) {
+  require began_alike(detector, taller), are_raised(taller.readings(), detector.readings())
+  require every floor in detector.floors() { taller.readings().has(floor) }
+  claim taller.floors() == detector.floors() and taller.block_width() == detector.block_width()
+  claim identical(taller.trend(), detector.trend())
+  claim taller.projection(limit) == detector.projection(limit)
+
+  first = Grid { start: detector.start(), width: detector.settings.block }
+  only_times_decide_the_width(
+    first,
+    detector.readings(),
+    taller.readings(),
+    detector.settings.max_blocks,
+  )
+  prove taller.block_width() == detector.block_width()
+
+  grid = Grid { ..first, width: detector.block_width() }
+  raising_keeps_floors(detector.floors(), detector.readings(), taller.readings(), grid)
+  floors_are_unique(detector.floors(), taller.floors(), taller.readings(), grid)
+}
+
+pub proof fn order_and_repeats_change_nothing(a: Detector, b: Detector, limit: Int) {
+  require began_alike(a, b)
+  require every reading in a.readings() { b.readings().has(reading) }
+  require every reading in b.readings() { a.readings().has(reading) }
+  claim a.floors() == b.floors() and a.block_width() == b.block_width()
+  claim identical(a.trend(), b.trend()) and a.projection(limit) == b.projection(limit)
+
+  taller_peaks_change_nothing(a, b, limit)
 }
 
 pub proof fn floors_that_never_rise_never_climb(detector: Detector, limit: Int) {
@@ -90,6 +122,20 @@ spec fn blocks_needed(significance: Significance) -> Int {
   }
 }
 
+spec fn began_alike(a: Detector, b: Detector) -> Bool {
+  a.start() == b.start() and identical(a.settings, b.settings)
+}
+
+// They were taken at the same times as the readings, and none is lower.
+spec fn are_raised(raised: [Reading], readings: [Reading]) -> Bool {
+  (every low in readings {
+    any high in raised { high.at == low.at }
+  })
+    and every high in raised {
+      any low in readings { low.at == high.at and low.value <= high.value }
+    }
+}
+
 spec fn share_block(detector: Detector, a: Reading, b: Reading) -> Bool {
   grid = Grid { start: detector.start(), width: detector.block_width() }
   block_of(a, grid) == block_of(b, grid)
@@ -126,4 +172,47 @@ proof fn a_perfect_lead_needs_enough_blocks(blocks: Size, significance: Signific
   require blocks <= 1024
   claim is_significant(blocks * (blocks - 1) / 2, blocks, significance)
     == (blocks >= blocks_needed(significance))
+}
+
+proof fn only_times_decide_the_width(
+  grid: Grid,
+  readings: [Reading],
+  raised: [Reading],
+  max_blocks: MaxBlocks,
+) {
+  require are_raised(raised, readings)
+  decreases (1 << 60) - grid.width.micros()
+  claim doubled_to_fit(grid, raised, max_blocks) == doubled_to_fit(grid, readings, max_blocks)
+
+  pigeonhole(used_blocks(raised, grid), block => block, used_blocks(readings, grid))
+  pigeonhole(used_blocks(readings, grid), block => block, used_blocks(raised, grid))
+  if grid.width.micros() <= 1 << 59 {
+    only_times_decide_the_width(
+      Grid { ..grid, width: grid.width * 2 },
+      readings,
+      raised,
+      max_blocks,
+    )
+  }
+}
+
+proof fn raising_keeps_floors(
+  floors: [Reading],
+  readings: [Reading],
+  raised: [Reading],
+  grid: Grid,
+) {
+  require are_floors_of(floors, readings, grid), are_raised(raised, readings)
+  require every floor in floors { raised.has(floor) }
+  claim are_floors_of(floors, raised, grid)
+}
+
+proof fn floors_are_unique(a: [Reading], b: [Reading], readings: [Reading], grid: Grid) {
+  require are_floors_of(a, readings, grid), are_floors_of(b, readings, grid)
+  claim a == b
+
+  prove every floor in a { b.has(floor) }
+  prove every floor in b { a.has(floor) }
+
+  same_members_sorted(a, b, (x, y) => block_of(x, grid) < block_of(y, grid))
 }
