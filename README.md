@@ -65,7 +65,7 @@ The newest block is never judged, since its trough may be yet to come. The other
 ## What's proved
 - Each stored floor is exactly the lowest accepted reading in its block, through any number of joins. Each block with a reading has one floor, and there are never more than `max_blocks`.
 - The width is `block`, doubled just often enough for the readings to fit in `max_blocks` blocks. Joining always leaves more than half that many floors, which is enough for a verdict.
- exactly when it's from before the record began, and then nothing changes. After a restart, the detector is the same as a new one.
+- A reading is refused exactly when it's from before the record began, and then nothing changes. After a restart, the detector is the same as a new one.
 - Raising any readings other than the floors changes nothing: not the floors, the trend or a projection. Nor does the order in which readings arrive, or giving one twice.
 - If the readings never go under some baseline and come back to it in each finished block, no peaks can make the verdict climbing. Nor can floors that never rise.
 - The verdict is climbing, and a projection is given, exactly when the finished floors pass the test.
