@@ -76,5 +76,5 @@ The newest block is never judged, since its trough may be yet to come. The other
 - Nothing in the package panics.
 
 ## What's only tested
-- The slope and its bounds, and the projected times themselves, which are worked out in floats.
+- The slope and its bounds, and the projected times themselves, which are worked out in floats. tests/model.tests compares them with a model in exact fractions, on drawn records of up to 32 floors at uneven times. Slopes have to agree to 14 digits of their bounds, and times to a microsecond plus a trillionth of the time since the first floor.
 - That the test's threshold gives the chance that it names. It's compared with the exact chance for up to 64 blocks, which assumes floors that scatter independently.

@@ -1,0 +1,179 @@
+// Compares a detector's slopes and projected times with a slow model in exact fractions. The model
+// follows README.md and NOTES.md, and shares no code with the package.
+
+import big { Integer }
+import random
+import risingfloor { Detector, Reading, Settings, Significance }
+
+// `bottom` is above zero.
+data Fraction { top: Integer, bottom: Integer }
+
+fn median_of(take fractions: List<Fraction>) -> Fraction {
+  fractions.sort_with((a, b) => a.top.mul(b.bottom).compare(b.top.mul(a.bottom)) < 0)
+  upper = fractions[fractions.size / 2]
+  if fractions.size % 2 == 1 { return upper }
+
+  lower = fractions[fractions.size / 2 - 1]
+  Fraction {
+    top: lower.top.mul(upper.bottom).add(upper.top.mul(lower.bottom)),
+    bottom: lower.bottom.mul(upper.bottom).mul_int(2),
+  }
+}
+
+// The slope of one pair of floors. These are compared far too often to be Fractions.
+data Step { change: i128, micros: Int }
+
+fn Step.is_steeper(self, other: Step) -> Bool { @change * other.micros > other.change * @micros }
+
+fn Step.rate(self) -> Fraction {
+  Fraction { top: Integer.from_i128(@change), bottom: Integer.from_int(@micros) }
+}
+
+// Each is per microsecond.
+data Rates { low: Fraction, median: Fraction, high: Fraction }
+
+// Whether so many pairs agreeing, among all the pairs of `blocks` floors, is more than chance.
+fn convinces(agreeing: Int, blocks: Int, significance: Significance) -> Bool {
+  z = match significance {
+    :one_in_40 => 1.960
+    :one_in_100 => 2.327
+    :one_in_1000 => 3.091
+  }
+
+  n = F64(blocks)
+  lead = 2.0 * F64(agreeing) - n * (n - 1.0) / 2.0
+  lead - 1.0 >= z * (n * (n - 1.0) * (2.0 * n + 5.0) / 18.0).sqrt()
+}
+
+// Finds each bound by trying every pair's slope in turn, until the test can't rule one out.
+fn plain_rates(floors: [Reading], significance: Significance) -> Rates? {
+  var steps = List<Step>()
+  for index, from in floors {
+    for to in floors[index + 1..] {
+      steps.push(Step { change: i128(to.value) - from.value, micros: (to.at - from.at).micros() })
+    }
+  }
+
+  if not convinces(steps.size, floors.size, significance) { return none }
+
+  steps.sort_with((a, b) => b.is_steeper(a))
+  low = try steps.first_where(tried => {
+    not convinces(steps.count(step => step.is_steeper(tried)), floors.size, significance)
+  })
+
+  high = try steps.last_where(tried => {
+    not convinces(steps.count(step => tried.is_steeper(step)), floors.size, significance)
+  })
+
+  Rates { low: low.rate(), median: median_of(steps.map(step => step.rate())), high: high.rate() }
+}
+
+// When a line through the middle of the floors meets the limit, but no sooner than the last floor.
+fn plain_time(floors: [Reading], rate: Fraction, limit: Int) -> Moment {
+  height_at_epoch = median_of(floors.map(floor => Fraction {
+    top: rate.bottom.mul_int(floor.value).sub(rate.top.mul_int(floor.at.micros())),
+    bottom: rate.bottom,
+  }))
+
+  to_climb = height_at_epoch.bottom.mul_int(limit).sub(height_at_epoch.top)
+  micros = to_climb.mul(rate.bottom).div_rounded(height_at_epoch.bottom.mul(rate.top), :half_even)
+    else panic("a climb's rates are above zero")
+
+  // A Moment stops at the ends of the calendar.
+  time = Moment.epoch() + (micros.to_int() else (micros.sign() * Int.max_value())) * 1us
+  max(time, floors[floors.size - 1].at)
+}
+
+// Returns the earliest, likely and latest times.
+fn plain_times(floors: [Reading], rates: Rates, limit: Int) -> [Moment; 3] {
+  likely = plain_time(floors, rates.median, limit)
+  var earliest = likely, latest = likely
+  for rate in [rates.low, rates.high] {
+    for through in [floors, floors.last_items(1)] {
+      time = plain_time(through, rate, limit)
+      earliest = min(earliest, time)
+      latest = max(latest, time)
+    }
+  }
+
+  [earliest, likely, latest]
+}
+
+// Small numbers are as likely as large ones, so that there are ties as well as huge values.
+fn draw_size(edit rng: random.Rng, max_bits: Int) -> Int {
+  rng.below(1 << rng.between(0, max_bits))
+}
+
+// Its floors drift and scatter, with empty blocks between them, and now and then one is wild.
+fn draw_detector(edit rng: random.Rng) -> Detector {
+  start = Moment.epoch() + rng.between(-1, 1) * draw_size(edit rng, 58) * 1us
+  width = 1 + draw_size(edit rng, 42)
+  var detector = Detector.new(start, Settings {
+    block: width * 1us,
+    tolerance_per_hour: 0.0,
+    significance: Significance.all[rng.below(Significance.all.size)],
+    max_blocks: rng.between(16, 32),
+  })
+
+  base = rng.between(-1, 1) * draw_size(edit rng, 62)
+  unit = if rng.below(2) == 0 { 1 } else { 1 + draw_size(edit rng, 48) }
+  drift = rng.between(-2, 5) * unit
+  scatter = draw_size(edit rng, 8) * unit
+  var block = 0
+  for _ in 0..rng.below(48) {
+    block += draw_size(edit rng, 4)
+    value = match rng.below(80) {
+      0 => Int.min_value()
+      1 => Int.max_value()
+      else => base + drift * block + rng.between(0, scatter)
+    }
+
+    detector.add(start + (block * width + rng.below(width)) * 1us, value)
+  }
+
+  detector
+}
+
+fn per_hour(rate: Fraction) -> F64 {
+  rate.top.mul_int(3_600_000_000).divide_to_float(rate.bottom) else panic("a rate fits in a float")
+}
+
+test "the slope and its bounds agree with exact fractions" (seed: Int) {
+  var rng = random.new(seed)
+  detector = draw_detector(edit rng)
+  found = detector.trend().slope
+  rates = plain_rates(detector.finished_floors(), detector.settings.significance) else {
+    expect found is none
+    return
+  }
+
+  slope = found else panic("there are enough floors for a slope")
+  low = per_hour(rates.low)
+  high = per_hour(rates.high)
+  expect (slope.low - low).abs() <= 1e-14 * low.abs()
+  expect (slope.high - high).abs() <= 1e-14 * high.abs()
+
+  // The two middle slopes may nearly cancel, so the median's error goes by the bounds' size.
+  expect (slope.median - per_hour(rates.median)).abs() <= 1e-14 * max(low.abs(), high.abs())
+}
+
+test "the projected times agree with exact fractions" (seed: Int) {
+  var rng = random.new(seed), detector = draw_detector(edit rng)
+  while detector.trend().verdict != :climbing { detector = draw_detector(edit rng) }
+
+  floors = detector.finished_floors()
+  newest = floors[floors.size - 1]
+  rates = plain_rates(floors, detector.settings.significance) else panic("a climb has a slope")
+  expect detector.projection(newest.value) == :reached
+
+  // The nearest limits give times that have passed, and the farthest are beyond the calendar.
+  for bits in 0..=60 by 6 {
+    limit = newest.value.checked_add(1 + rng.below(1 << bits)) else break
+    some(:expected(range)) = detector.projection(limit) else panic("the limit is still ahead")
+    found = [range.earliest, range.likely, range.latest]
+    for index, time in plain_times(floors, rates, limit) {
+      allowed = 1us + (time - floors[0].at) / 1_000_000_000_000
+      expect time - allowed <= found[index] <= time + allowed
+    }
+  }
+}
