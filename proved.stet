@@ -40,10 +40,12 @@ pub proof fn taller_peaks_change_nothing(detector: Detector, taller: Detector, l
     taller.readings(),
     detector.settings.max_blocks,
   )
-  prove taller.block_width() == detector.block_width()
 
   grid = Grid { ..first, width: detector.block_width() }
-  raising_keeps_floors(detector.floors(), detector.readings(), taller.readings(), grid)
+
+  // The old floors are still the lowest readings in their blocks.
+  prove are_floors_of(detector.floors(), taller.readings(), grid)
+
   floors_are_unique(detector.floors(), taller.floors(), taller.readings(), grid)
 }
 
@@ -196,23 +198,7 @@ proof fn only_times_decide_the_width(
   }
 }
 
-proof fn raising_keeps_floors(
-  floors: [Reading],
-  readings: [Reading],
-  raised: [Reading],
-  grid: Grid,
-) {
-  require are_floors_of(floors, readings, grid), are_raised(raised, readings)
-  require every floor in floors { raised.has(floor) }
-  claim are_floors_of(floors, raised, grid)
-}
-
 proof fn floors_are_unique(a: [Reading], b: [Reading], readings: [Reading], grid: Grid) {
   require are_floors_of(a, readings, grid), are_floors_of(b, readings, grid)
   claim a == b
-
-  prove every floor in a { b.has(floor) }
-  prove every floor in b { a.has(floor) }
-
-  same_members_sorted(a, b, (x, y) => block_of(x, grid) < block_of(y, grid))
 }

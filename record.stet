@@ -193,8 +193,6 @@ proof fn a_reading_undoes_no_doubling(
   claim doubled_to_fit(grid, readings + [next], max_blocks)
     == doubled_to_fit(doubled_to_fit(grid, readings, max_blocks), readings + [next], max_blocks)
 
-  prove used_blocks(readings + [next], grid).size >= used_blocks(readings, grid).size
-
   if grid.width.micros() <= 1 << 59 {
     a_reading_undoes_no_doubling(Grid { ..grid, width: grid.width * 2 }, readings, next, max_blocks)
   }

@@ -44,10 +44,6 @@ fn pair_slopes(floors: [Reading]) -> List<F64> {
 
   var slopes = List<F64>()
   for index, later in floors {
-    invariant if never_rise(floors) and are_in_order(floors) {
-      every slope in slopes { slope <= 0.0 }
-    }
-
     slopes.append(floors[..index].map(earlier => slope_between(earlier, later)))
   }
 
