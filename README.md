@@ -59,6 +59,7 @@ The newest block is never judged, since its trough may be yet to come. The other
 - **Let the readings see the troughs.** Take one just after each cleanup if you can. A block that misses the trough has garbage in its floor, and then more garbage looks like a leak.
 - **Start after warm-up,** since a cache that's filling is a real climb. Make `block` span any daily cycle in the floor for the same reason.
 - **Each look is another chance of a false alarm.** Asked after every block of a record that grew to 4,096 first widths, about 1 healthy detector in 20 said climbing at some point with the default significance. It was 1 in 3 with `:one_in_100`.
+- **Undecided isn't an alarm.** With 64 blocks, about 3 looks in 100 at a healthy, noisy floor see what may be the start of a climb, and are undecided at any tolerance.
 - **The whole record votes.** A leak that begins late in a long record takes a good part of that record's age to be called climbing, and its projection starts out too late. To see recent changes sooner, run a second detector and restart it from time to time.
 - **The projection is of the floor,** and assumes a straight line. The peaks reach the limit sooner, so leave room for them.
 

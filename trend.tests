@@ -1,3 +1,4 @@
+import random
 import ./helpers { hourly }
 
 fn verdict_of(values: [Int], tolerance: Tolerance = 0.0) -> Verdict {
@@ -49,6 +50,17 @@ test "a late climb that has stopped is level again in the end" {
   floors = List.filled_by(1000, hour => (hour - 100).clamp(0, 10))
   expect verdict_of(floors[..112], 1.0) == :undecided
   expect verdict_of(floors, 1.0) == :level
+}
+
+test "noise looks like the start of a climb only about 3 times in 100" {
+  significance = each(Significance.all)
+  var rng = random.new(1), undecided = 0
+  for _ in 0..500 {
+    floors = hourly(List.filled_by(63, _ => rng.below(1_000_000)))
+    if judge(floors, significance, 1e9).verdict == :undecided { undecided += 1 }
+  }
+
+  expect undecided <= 25
 }
 
 test "a warm-up that has ended is level" {
