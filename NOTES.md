@@ -13,9 +13,10 @@ SPEC.md is silent on these. Each has the answer that the package gives today.
 2. Taller peaks alone never get me a climbing verdict.
 3. After I declare a restart, nothing from before it counts.
 4. I'm given a time to the limit only when the climb passes the significance test.
-5. A floor that keeps rising is called climbing once there are enough blocks, and is never called level.
+5. A floor that keeps rising is called climbing once there are enough blocks, and is never called level, whatever came before it.
 6. I'm never told that there's time left when the newest finished floor is already at the limit, and a range never runs backward.
 7. The detector doesn't leak: it keeps a fixed number of floors however long it runs.
+8. Blocks are joined no further than needed, and joining never leaves too few for a verdict.
 
 ## Other rules
 - Blocks are counted from the record's start, and a reading on a boundary belongs to the later block.

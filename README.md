@@ -71,11 +71,12 @@ The newest block is never judged, since its trough may be yet to come. The other
 - If the readings never go under some baseline and come back to it in each finished block, no peaks can make the verdict climbing. Nor can floors that never rise.
 - The verdict is climbing, and a projection is given, exactly when the finished floors pass the test.
 - A trend's `blocks` and `pairs` are exactly those of the finished floors. It has a `slope` exactly when there are the 5, 6 or 8 blocks that the significance needs, and until then it's undecided.
-- The verdict is level exactly as Verdicts says, given the slope's high bound. That bound's value is only tested, but enough floors that are flat or falling are always called level.
-- Eight or more finished floors that keep rising are called climbing. Floors that end on a new high, or with eight that keep rising, are never called level, whatever came before.
+- The verdict is level exactly as Verdicts says, given the slope's high bound. That bound's value is only tested, but enough finished floors that never rise are always called level.
+- If there are eight or more finished floors and each is above the one before, the verdict is climbing. Finished floors that end on a new high, or with eight that keep rising, are never called level, whatever came before.
 - A projection is `:reached` exactly when the newest finished floor is at the limit or over it. Otherwise its three times are in order, and none is before that floor.
 - Nothing in the package panics.
 
 ## What's only tested
 - The slope and its bounds, and the projected times themselves, which are worked out in floats. tests/model.tests compares them with a model in exact fractions, on drawn records of up to 32 floors at uneven times. Slopes have to agree to 14 digits of their bounds, and times to a microsecond plus a trillionth of the time since the first floor.
+- That a leak which begins late in a record is called climbing in the end. In its first few blocks, one that's still under an older high can be called level.
 - That the test's threshold gives the chance that it names. It's compared with the exact chance for up to 64 blocks, which assumes floors that scatter independently.
