@@ -120,6 +120,15 @@ test "the range holds the true time, for a leak whose floor scatters" {
   expect held >= 196
 }
 
+test "a leak that begins after a healthy stretch isn't projected too late" {
+  var detector = detector_with(1h)
+  for hour in 0..50 { detector.add(start + hour * 1h, 5000 + hour * 37 % 11) }
+  for hour in 50..64 { detector.add(start + hour * 1h, 1000 * (hour - 44)) }
+
+  expect detector.projection(43_000) is some(:expected(range))
+    and range.earliest <= start + 87h <= range.latest
+}
+
 test "any times and values give a finite slope, in any order" (readings: List<Reading>) {
   dawn = start - (1 << 59) * 1us
   settings = Settings { block: 1us, tolerance_per_hour: 0.0, max_blocks: 16 }
