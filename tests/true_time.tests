@@ -1,0 +1,107 @@
+// Checks that a projected range holds the time at which a made-up floor really reaches the limit,
+// whatever the floor did before it took up its present pace.
+
+import random
+import risingfloor { Detector, Settings, Significance, end_of_calendar }
+
+const start = Moment.epoch()
+
+// The floor is `value` at `minute`, and goes on in a straight line.
+data Line { minute: Int, value: Int, per_minute: Int }
+
+// Small rates are as likely as large ones, and some are zero or a fall.
+fn draw_rate(edit rng: random.Rng) -> Int { rng.between(-1, 4) * (1 << rng.below(16)) }
+
+// Its past has a few paces, with scatter and jumps. Its last eight finished floors, at least, are
+// on the line, and all of its readings are unevenly spaced.
+fn draw_history(edit rng: random.Rng) -> (Detector, Line) {
+  var detector = Detector.new(start, Settings {
+    block: 10m,
+    tolerance_per_hour: 0.0,
+    significance: Significance.all[rng.below(Significance.all.size)],
+    max_blocks: rng.between(16, 100),
+  })
+
+  var minute = 0, value = 0
+  for _ in 0..rng.below(4) {
+    rate = draw_rate(edit rng)
+    scatter = rng.below(1 << rng.below(20))
+    for _ in 0..rng.below(100) {
+      wait = rng.between(1, 20)
+      minute += wait
+      value += rate * wait
+      detector.add(start + minute * 1m, value + rng.between(0, scatter))
+    }
+
+    value += 10 * draw_rate(edit rng)
+  }
+
+  began = start + minute * 1m
+  per_minute = draw_rate(edit rng)
+  wanted = 8 + rng.below(1 << rng.below(5)) / 2
+  while detector.finished_floors().count(floor => floor.at > began)
+      < min(wanted, detector.settings.max_blocks / 2) {
+    wait = rng.between(1, 20)
+    minute += wait
+    value += per_minute * wait
+    detector.add(start + minute * 1m, value)
+  }
+
+  (detector, Line { minute, value, per_minute })
+}
+
+test "once eight floors are in line, the range holds the time when that line meets the limit" (
+  seed: Int,
+) {
+  var rng = random.new(seed), history = draw_history(edit rng)
+  while history.0.trend().verdict != :climbing { history = draw_history(edit rng) }
+
+  (detector, line) = history
+  minutes = 1 + rng.below(1 << rng.below(20))
+  if line.per_minute > 0 {
+    due = start + (line.minute + minutes) * 1m
+    expect detector.projection(line.value + line.per_minute * minutes) is some(:expected(range))
+      and range.earliest - 1s <= due <= range.latest + 1s
+  } else {
+    newest = detector.finished_floors().last() else panic("a climb has floors")
+    expect detector.projection(newest.value + minutes) is some(:expected(range))
+      and range.latest == end_of_calendar
+  }
+}
+
+// The floor climbs by `at_first` an hour for 40 hours, and then by 1,000 an hour.
+fn watch_a_change(at_first: Int, scatter: Int, hours: Int, edit rng: random.Rng) -> Detector {
+  var detector = Detector.new(start, Settings { block: 1h, tolerance_per_hour: 0.0 })
+  for hour in 0..hours {
+    floor = (hour - 40) * (if hour < 40 { at_first } else { 1000 })
+    detector.add(start + hour * 1h, floor + rng.between(-scatter, scatter))
+  }
+
+  detector
+}
+
+test "the range nearly always holds the true time, when a floor that scatters changes its pace" {
+  at_first = each(0, 100, 5000)
+  scatter = each(10, 100, 400)
+  var rng = random.new(1), projected = 0, missed = 0
+  for _ in 0..200 {
+    detector = watch_a_change(at_first, scatter, rng.between(49, 64), edit rng)
+    some(:expected(range)) = detector.projection(48_000) else continue
+    projected += 1
+    if not (range.earliest <= start + 88h <= range.latest) { missed += 1 }
+  }
+
+  expect projected >= 150 and missed <= 2
+}
+
+// A range that ran from now to the end of the calendar would pass the tests above.
+test "a leak that keeps its pace keeps a narrow range" {
+  var rng = random.new(1), narrow = 0
+  for _ in 0..200 {
+    detector = watch_a_change(1000, 1000, rng.between(49, 64), edit rng)
+    some(:expected(range)) = detector.projection(48_000) else continue
+    if range.latest - range.earliest < 4h { narrow += 1 }
+  }
+
+  expect narrow >= 196
+}
