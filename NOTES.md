@@ -17,6 +17,7 @@ SPEC.md is silent on these. Each has the answer that the package gives today.
 6. I'm never told that there's time left when the newest finished floor is already at the limit, and a range never runs backward.
 7. The detector doesn't leak: it keeps a fixed number of floors however long it runs.
 8. Blocks are joined no further than needed, and joining never leaves too few for a verdict.
+9. If the last eight finished floors are in a straight line, a projected range holds the time when that line meets the limit, whatever came before.
 
 ## Other rules
 - Blocks are counted from the record's start, and a reading on a boundary belongs to the later block.
@@ -25,4 +26,5 @@ SPEC.md is silent on these. Each has the answer that the package gives today.
 - A block is finished once a later block has a reading. So a stray reading from far in the future costs no history, but until a restart, the block that's really being filled is judged too.
 - A restart forgets even the readings that are timed after it, and blocks go back to their first width.
 - The projected range covers the lines at the slope's two bounds, drawn both through the middle of the floors and from the newest finished one.
-- A projected time may already have passed, which means any moment now. One that's beyond the calendar is given as `end_of_calendar`.
+- If the bounds of the last 8, 16, 32, … finished floors, at 1 in 1,000, rule out the record's median slope, the range also covers the lines from the newest of them at those bounds.
+- A projected time may already have passed, which means any moment now. One that's beyond the calendar, or never, is given as `end_of_calendar`.

@@ -3,10 +3,10 @@
 must not panic
 
 import ./record { Reading }
-import ./slope { Slope, hours, median, rise }
+import ./slope { Slope, estimate, hours, median, rise }
 
 // A time here may already have passed, which means any moment now. One that would be beyond the
-// calendar is `end_of_calendar`.
+// calendar, or never, is `end_of_calendar`.
 pub data Range { earliest: Moment, likely: Moment, latest: Moment }
 
 pub type Projection =
@@ -16,9 +16,12 @@ pub type Projection =
 // The last Moment that there is, some 18,000 years from now.
 pub const end_of_calendar: Moment = Moment.epoch() + (1 << 59) * 1us
 
+// Slopes that differ by a smaller share than this are the same slope, rounded two ways.
+const rounding = 1e-12
+
 // This is only meaningful for floors that climb, whose slope has a low bound above zero.
 pub fn project(floors: [Reading], rate: Slope, limit: Int) -> Projection {
-  proved require not floors.is_empty()
+  proved require 1 <= floors.size <= 1024
   claim (result is :reached) == (floors[floors.size - 1].value >= limit)
   claim if result is :expected(range) {
     floors[floors.size - 1].at <= range.earliest <= range.likely <= range.latest
@@ -28,10 +31,11 @@ pub fn project(floors: [Reading], rate: Slope, limit: Int) -> Projection {
   if newest.value >= limit { return :reached }
 
   // A line through all the floors resists a stray one, but lags if the leak has changed its pace.
-  // So the range also covers the lines that start from the newest floor.
+  // So the range also covers the lines that start from the newest floor, at any recent pace.
+  pace = widen_to_recent_pace(rate, floors)
   likely = crossing(floors, rate.median, limit)
-  earliest = min(crossing(floors, rate.high, limit), crossing([newest], rate.high, limit))
-  latest = max(crossing(floors, rate.low, limit), crossing([newest], rate.low, limit))
+  earliest = min(crossing(floors, rate.high, limit), crossing([newest], pace.high, limit))
+  latest = max(crossing(floors, rate.low, limit), crossing([newest], pace.low, limit))
 
   // The floor was still under the limit at the newest reading of it, whatever a line says.
   middle = max(likely, newest.at)
@@ -42,9 +46,29 @@ pub fn project(floors: [Reading], rate: Slope, limit: Int) -> Projection {
   })
 }
 
+// A long past outvotes a change of pace. So wherever the newest floors rule out the whole record's
+// slope, the bounds are widened to take in theirs.
+fn widen_to_recent_pace(rate: Slope, floors: [Reading]) -> Slope {
+  proved require floors.size <= 1024
+
+  var pace = rate
+  for count in [8, 16, 32, 64, 128, 256, 512] {
+    if count >= floors.size { break }
+
+    // Each stretch is another chance, so a looser bound would often widen the range for noise.
+    recent = estimate(floors.last_items(count), :one_in_1000) else panic("eight floors are enough")
+    if recent.low > rate.median * (1.0 + rounding) { pace.high = max(pace.high, recent.high) }
+    if recent.high < rate.median * (1.0 - rounding) { pace.low = min(pace.low, recent.low) }
+  }
+
+  pace
+}
+
 // When a line of this slope reaches the limit, if half the floors are above it and half below.
 fn crossing(floors: [Reading], per_hour: F64, limit: Int) -> Moment {
   proved require not floors.is_empty()
+
+  if per_hour <= 0.0 { return end_of_calendar }
 
   origin = floors[0].at
   waits = floors.map(floor => hours(floor.at - origin) + rise(floor.value, limit) / per_hour)

@@ -32,3 +32,24 @@ test "a limit that's too far off for the calendar is put at its end" {
   expect project(hourly([Int.min_value()]), ten_an_hour, Int.max_value())
     == :expected(Range { earliest: end, likely: end, latest: end })
 }
+
+test "a climb that has stopped may never reach the limit" {
+  floors = hourly(List.filled_by(40, hour => 10 * min(hour, 31)))
+  expect project(floors, ten_an_hour, 1000) is :expected(range)
+    and range.likely == at_hour(100)
+    and range.latest == end_of_calendar
+}
+
+test "a faster pace is seen by a long stretch, when the shorter ones miss it" {
+  count = each(32, 64, 128, 256, 512)
+  floors = hourly(List.filled_by(count + 1, hour => 10 * hour + 990 * min(hour, count / 2)))
+  expect widen_to_recent_pace(ten_an_hour, floors[1..]) == ten_an_hour
+  expect widen_to_recent_pace(ten_an_hour, floors).high > 500.0
+}
+
+test "rounding isn't taken for a change of pace" {
+  jump = each(-1000, 1000)
+  floors = hourly(List.filled_by(20, hour => 10 * hour + hour / 16 * jump))
+  rate = Slope { ..ten_an_hour, median: 10.0 + each(-1e-14, 1e-14) }
+  expect widen_to_recent_pace(rate, floors) == rate
+}

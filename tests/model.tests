@@ -3,13 +3,17 @@
 
 import big { Integer }
 import random
-import risingfloor { Detector, Reading, Settings, Significance }
+import risingfloor { Detector, Reading, Settings, Significance, end_of_calendar }
 
 // `bottom` is above zero.
 data Fraction { top: Integer, bottom: Integer }
 
+fn Fraction.is_under(self, other: Fraction) -> Bool {
+  @top.mul(other.bottom).compare(other.top.mul(@bottom)) < 0
+}
+
 fn median_of(take fractions: List<Fraction>) -> Fraction {
-  fractions.sort_with((a, b) => a.top.mul(b.bottom).compare(b.top.mul(a.bottom)) < 0)
+  fractions.sort_with((a, b) => a.is_under(b))
   upper = fractions[fractions.size / 2]
   if fractions.size % 2 == 1 { return upper }
 
@@ -70,6 +74,8 @@ fn plain_rates(floors: [Reading], significance: Significance) -> Rates? {
 
 // When a line through the middle of the floors meets the limit, but no sooner than the last floor.
 fn plain_time(floors: [Reading], rate: Fraction, limit: Int) -> Moment {
+  if rate.top.sign() <= 0 { return end_of_calendar }
+
   height_at_epoch = median_of(floors.map(floor => Fraction {
     top: rate.bottom.mul_int(floor.value).sub(rate.top.mul_int(floor.at.micros())),
     bottom: rate.bottom,
@@ -77,26 +83,42 @@ fn plain_time(floors: [Reading], rate: Fraction, limit: Int) -> Moment {
 
   to_climb = height_at_epoch.bottom.mul_int(limit).sub(height_at_epoch.top)
   micros = to_climb.mul(rate.bottom).div_rounded(height_at_epoch.bottom.mul(rate.top), :half_even)
-    else panic("a climb's rates are above zero")
+    else panic("the rate is above zero")
 
   // A Moment stops at the ends of the calendar.
   time = Moment.epoch() + (micros.to_int() else (micros.sign() * Int.max_value())) * 1us
   max(time, floors[floors.size - 1].at)
 }
 
-// Returns the earliest, likely and latest times.
-fn plain_times(floors: [Reading], rates: Rates, limit: Int) -> [Moment; 3] {
-  likely = plain_time(floors, rates.median, limit)
-  var earliest = likely, latest = likely
-  for rate in [rates.low, rates.high] {
-    for through in [floors, floors.last_items(1)] {
-      time = plain_time(through, rate, limit)
-      earliest = min(earliest, time)
-      latest = max(latest, time)
+// The bounds of each last stretch of 8, 16, 32 and so on that rules out the median of all the
+// floors.
+fn changed_rates(floors: [Reading], median: Fraction) -> List<Fraction> {
+  var changed = List<Fraction>(), count = 8
+  while count < floors.size {
+    recent = plain_rates(floors.last_items(count), :one_in_1000) else panic("eight are enough")
+    if median.is_under(recent.low) or recent.high.is_under(median) {
+      changed.extend([recent.low, recent.high])
     }
+
+    count *= 2
   }
 
-  [earliest, likely, latest]
+  changed
+}
+
+// Returns the earliest, likely and latest times.
+fn plain_times(floors: [Reading], rates: Rates, changed: [Fraction], limit: Int) -> [Moment; 3] {
+  likely = plain_time(floors, rates.median, limit)
+  newest = floors.last_items(1)
+  var times: List<Moment> = [likely]
+  for rate in [rates.low, rates.high] {
+    for through in [floors, newest] { times.push(plain_time(through, rate, limit)) }
+  }
+
+  for rate in changed { times.push(plain_time(newest, rate, limit)) }
+
+  times.sort()
+  [times[0], likely, times[times.size - 1]]
 }
 
 // Small numbers are as likely as large ones, so that there are ties as well as huge values.
@@ -104,7 +126,8 @@ fn draw_size(edit rng: random.Rng, max_bits: Int) -> Int {
   rng.below(1 << rng.between(0, max_bits))
 }
 
-// Its floors drift and scatter, with empty blocks between them, and now and then one is wild.
+// Its floors drift and scatter, with empty blocks between them, and now and then one is wild. Half
+// the time, the drift changes partway.
 fn draw_detector(edit rng: random.Rng) -> Detector {
   start = Moment.epoch() + rng.between(-1, 1) * draw_size(edit rng, 58) * 1us
   width = 1 + draw_size(edit rng, 42)
@@ -118,6 +141,8 @@ fn draw_detector(edit rng: random.Rng) -> Detector {
   base = rng.between(-1, 1) * draw_size(edit rng, 62)
   unit = if rng.below(2) == 0 { 1 } else { 1 + draw_size(edit rng, 48) }
   drift = rng.between(-2, 5) * unit
+  extra_drift = rng.below(2) * rng.between(-5, 10) * unit
+  turn = rng.below(100)
   scatter = draw_size(edit rng, 8) * unit
   var block = 0
   for _ in 0..rng.below(48) {
@@ -125,7 +150,7 @@ fn draw_detector(edit rng: random.Rng) -> Detector {
     value = match rng.below(80) {
       0 => Int.min_value()
       1 => Int.max_value()
-      else => base + drift * block + rng.between(0, scatter)
+      else => base + drift * block + extra_drift * max(block - turn, 0) + rng.between(0, scatter)
     }
 
     detector.add(start + (block * width + rng.below(width)) * 1us, value)
@@ -164,6 +189,7 @@ test "the projected times agree with exact fractions" (seed: Int) {
   floors = detector.finished_floors()
   newest = floors[floors.size - 1]
   rates = plain_rates(floors, detector.settings.significance) else panic("a climb has a slope")
+  changed = changed_rates(floors, rates.median)
   expect detector.projection(newest.value) == :reached
 
   // The nearest limits give times that have passed, and the farthest are beyond the calendar.
@@ -171,7 +197,7 @@ test "the projected times agree with exact fractions" (seed: Int) {
     limit = newest.value.checked_add(1 + rng.below(1 << bits)) else break
     some(:expected(range)) = detector.projection(limit) else panic("the limit is still ahead")
     found = [range.earliest, range.likely, range.latest]
-    for index, time in plain_times(floors, rates, limit) {
+    for index, time in plain_times(floors, rates, changed, limit) {
       allowed = 1us + (time - floors[0].at) / 1_000_000_000_000
       expect time - allowed <= found[index] <= time + allowed
     }
