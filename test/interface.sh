@@ -2,6 +2,19 @@
 # Checks what a program that imports the package is able to call.
 set -eu
 
+# `must not panic` assumes that each `require` is met, so none may be left for an importer to meet.
+# Exporting a type also exports its `pub` methods, which is easy to miss.
+offered=$(stet doc risingfloor.stet)
+if ! echo "$offered" | grep -q 'fn Detector.add'; then
+  echo "stet doc didn't list the package's functions"
+  exit 1
+fi
+
+if echo "$offered" | grep -E '^pub fn [^/]* require '; then
+  echo "an importer can call those with arguments that they don't accept"
+  exit 1
+fi
+
 mkdir -p tmp
 trap 'rm -f tmp/misuse.stet' EXIT
 cat > tmp/misuse.stet <<'END'
