@@ -34,7 +34,7 @@ pub fn count_pairs(floors: [Reading]) -> Pairs {
 
 // Whether the pairs among `blocks` floors show a steady climb. The usual test leaves ties out, but
 // then one step between two flat stretches would pass it, so here they count against a climb.
-pub fn Pairs.show_climb(self, blocks: Size, significance: Significance) -> Bool {
+internal fn Pairs.show_climb(self, blocks: Size, significance: Significance) -> Bool {
   proved require blocks <= 1024
 
   is_significant(@rising - @falling - @tied, blocks, significance)
