@@ -109,7 +109,8 @@ pub fn Detector.projection(self, limit: Int) -> Projection? {
 
   current = @trend()
   if current.verdict != :climbing { return none }
-  projection.project(@finished_floors(), try current.slope, limit)
+  rate = current.slope else panic("floors that climb have a slope")
+  projection.project(@finished_floors(), rate, limit)
 }
 
 // When the current record began.
