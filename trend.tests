@@ -46,6 +46,14 @@ test "a late climb isn't level even if it dips or pauses as it goes" {
   expect verdict_of(List.filled(50, 0) + climb, 1.0) == :undecided
 }
 
+test "a late staircase that steps up within 11 blocks isn't level after them" {
+  step = each(1..=11)
+  for blocks in 12..=23 {
+    stairs = List.filled_by(blocks, hour => 1000 * (1 + hour / step))
+    expect verdict_of(List.filled(40, 0) + stairs) != :level
+  }
+}
+
 test "a late climb that has stopped is level again in the end" {
   floors = List.filled_by(1000, hour => (hour - 100).clamp(0, 10))
   expect verdict_of(floors[..112], 1.0) == :undecided
