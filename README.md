@@ -62,7 +62,7 @@ The newest block is never judged, since its trough may be yet to come. The other
 - **Each look is another chance of a false alarm.** Asked after every block of a record that grew to 4,096 first widths, about 1 healthy detector in 20 said climbing at some point with the default significance. It was 1 in 3 with `:one_in_100`.
 - **Undecided isn't an alarm.** With 64 blocks, about 3 looks in 100 at a healthy, noisy floor see what may be the start of a climb, and are undecided at any tolerance.
 - **The whole record votes.** A leak that begins late in a long record takes a good part of that record's age to be called climbing. It isn't seen at all for up to two blocks, which is weeks in a record that's a year old. To see recent changes sooner, run a second detector and restart it from time to time.
-- **Plan by `earliest`.** `likely` follows the whole record, so it's far too late for a leak that began or sped up partway. The range widens to cover a new pace once eight or more finished floors show it through their scatter, and until then it can miss too. If the climb may have stopped, `latest` is `end_of_calendar`.
+- **Plan by `earliest`.** `likely` follows the whole record, so it's far too late for a leak that began or sped up partway. The range widens to cover a new pace once eight or more finished floors show it through their scatter, and until then it can miss too. If they show that the climb has slowed and may have stopped, `latest` is `end_of_calendar`.
 - **The projection is of the floor,** and assumes a straight line. The peaks reach the limit sooner, so leave room for them.
 
 ## What's proved
@@ -80,6 +80,6 @@ The newest block is never judged, since its trough may be yet to come. The other
 
 ## What's only tested
 - The slope and its bounds, and the projected times themselves, which are worked out in floats. tests/model.tests compares them with a model in exact fractions, on drawn records of up to 32 floors at uneven times. Slopes have to agree to 14 digits of their bounds, and times to a microsecond plus a trillionth of the time since the first floor.
-- That the range holds the true time. tests/true_time.tests draws any past, followed by eight floors in a straight line, and also tries floors that scatter.
+- That the range holds the true time when the last eight finished floors are in a straight line, after any past, and nearly always when they scatter by less than they rise. See tests/true_time.tests.
 - That a leak which begins late in a record is called climbing in the end. For its first ten blocks or so, it can be called level whenever the newest finished floor isn't a new high: under an older high, after a dip, or between the steps of a staircase. Heavy scatter or long steps make that last longer.
 - That the test's threshold gives the chance that it names. It's compared with the exact chance for up to 64 blocks, which assumes floors that scatter independently.
