@@ -93,7 +93,7 @@ fn floors_of(readings: [Reading], grid: Grid) -> List<Reading> {
 }
 
 // Makes the reading its block's floor, unless that block already has a lower one.
-fn lower_floor(
+pub fn lower_floor(
   edit floors: List<Reading>,
   reading: Reading,
   grid: Grid,

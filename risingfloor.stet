@@ -10,11 +10,13 @@ import ./projection
 import ./record { Grid, Record }
 import ./slope
 import ./trend
+import ./view
 
 pub type Width = record.Width
 pub type MaxBlocks = record.MaxBlocks
 pub type Reading = record.Reading
 pub type BeforeStart = record.BeforeStart
+pub type View = view.View
 pub type Significance = pairs.Significance
 pub type Pairs = pairs.Pairs
 pub type Slope = slope.Slope
@@ -42,9 +44,10 @@ pub data Settings {
   max_blocks: MaxBlocks = 64,
 }
 
-pub type Detector { pub readonly settings: Settings, record: Record }
+pub type Detector { pub readonly settings: Settings, record: Record, recent: List<View> }
   claim @record.max_blocks == @settings.max_blocks
   claim @record.first_grid == Grid { start: @record.grid.start, width: @settings.block }
+  claim view.are_views_of(@recent, @record.readings, @record.first_grid)
 
 // Begins a record at `start`, which is where the first block begins.
 pub fn Detector.new(start: Moment, settings: Settings) -> Detector {
@@ -53,7 +56,11 @@ pub fn Detector.new(start: Moment, settings: Settings) -> Detector {
   claim result.block_width() == settings.block
 
   grid = Grid { start, width: settings.block }
-  Detector { settings, record: Record.new(grid, settings.max_blocks) }
+  Detector {
+    settings,
+    record: Record.new(grid, settings.max_blocks),
+    recent: view.empty_views(grid),
+  }
 }
 
 // Takes a reading, in any unit. Readings may be late or unevenly spaced, but one from before the
@@ -70,7 +77,11 @@ pub fn Detector.add(edit self, at: Moment, value: Int) fails BeforeStart {
     @block_width() == (old self).block_width()
   }
 
-  @record.add(Reading { at, value })
+  reading = Reading { at, value }
+  first_grid = Grid { start: @start(), width: @settings.block }
+  earlier = @record.readings
+  @record.add(reading)
+  view.add_to_views(edit @recent, reading, first_grid, earlier)
 }
 
 // Declares that the watched program restarted at `at`. This forgets every reading so far, and
@@ -143,6 +154,14 @@ pub fn Detector.block_width(self) -> Width {
   claim result == @settings.block or @finished_floors().size >= 8
 
   @record.grid.width
+}
+
+// The floors of the newest 33 blocks that have a reading, at 1, 2, 4 and so on up to 2,048 times
+// the first width. A width that's too long for the calendar has no view.
+pub fn Detector.views(self) -> [View] {
+  claim view.are_views_of(result, @readings(), Grid { start: @start(), width: @settings.block })
+
+  @recent
 }
 
 // Every reading that the current record has accepted. This is only for claims.

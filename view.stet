@@ -1,0 +1,85 @@
+// Keeps the newest floors at several widths of block, so that a long past can't hide what is
+// happening now.
+
+must not panic
+
+import ./record { Grid, Reading, Width, block_of, lies_under, lower_floor }
+
+const max_views = 12
+
+// That's 32 finished floors, and the one that's unfinished.
+const max_floors = 33
+
+// `floors` has the lowest reading of each of the newest blocks that have any, oldest first.
+pub data View { width: Width, floors: List<Reading> }
+
+pub fn empty_views(first_grid: Grid) -> List<View> {
+  claim are_views_of(result, [], first_grid)
+
+  var views = List<View>()
+  for doublings in 0..max_views {
+    micros = first_grid.width.micros() << doublings
+    views.push(View { width: micros * 1us, floors: [] })
+
+    // The calendar is 2^60 microseconds long, so the next width would be too long for it.
+    if micros > 1 << 59 { break }
+  }
+
+  views
+}
+
+pub fn add_to_views(
+  edit views: List<View>,
+  reading: Reading,
+  first_grid: Grid,
+  earlier: ProofOnly<List<Reading>>,
+) {
+  proved require are_views_of(views, earlier, first_grid)
+  claim are_views_of(views, earlier + [reading], first_grid)
+
+  for edit view in views {
+    keep_newest(edit view.floors, reading, Grid { ..first_grid, width: view.width }, earlier)
+  }
+}
+
+fn keep_newest(
+  edit floors: List<Reading>,
+  reading: Reading,
+  grid: Grid,
+  earlier: ProofOnly<List<Reading>>,
+) {
+  proved require are_newest_floors_of(floors, earlier, grid)
+  claim are_newest_floors_of(floors, earlier + [reading], grid)
+
+  lower_floor(edit floors, reading, grid, proof_only(floors))
+
+  // If the reading's block is too old for the view, this drops it again.
+  if floors.size > max_floors { floors.remove(0) }
+}
+
+pub spec fn are_views_of(views: [View], readings: [Reading], first_grid: Grid) -> Bool {
+  has_widths(views, first_grid.width) and every view in views {
+    are_newest_floors_of(view.floors, readings, Grid { ..first_grid, width: view.width })
+  }
+}
+
+// Each width is twice the one before. There are twelve, unless the next wouldn't fit the calendar.
+pub spec fn has_widths(views: [View], first: Width) -> Bool {
+  1 <= views.size <= 12
+    and (every index, view in views { view.width.micros() == first.micros() << index })
+    and (views.size == 12 or first.micros() << views.size > 1 << 60)
+}
+
+// The floors are some of the readings, in order of their blocks, and each is the lowest in its
+// block. A block that has a reading lacks a floor only if 33 later ones have theirs.
+pub spec fn are_newest_floors_of(floors: [Reading], readings: [Reading], grid: Grid) -> Bool {
+  floors.size <= 33
+    and (every floor in floors { readings.has(floor) })
+    and (every j in 0..floors.size {
+      every i in 0..j { block_of(floors[i], grid) < block_of(floors[j], grid) }
+    })
+    and every reading in readings {
+      (any floor in floors { lies_under(floor, reading, grid) })
+        or (floors.size == 33 and block_of(reading, grid) < block_of(floors[0], grid))
+    }
+}
