@@ -3,7 +3,7 @@
 must not panic
 
 import ./record { Reading }
-import ./slope { Slope, estimate, hours, median, rise }
+import ./slope { Slope, estimate, hours, median, rise, rounding }
 
 // A time here may already have passed, which means any moment now. One that would be beyond the
 // calendar, or never, is `end_of_calendar`.
@@ -15,9 +15,6 @@ pub type Projection =
 
 // The last Moment that there is, some 18,000 years from now.
 pub const end_of_calendar: Moment = Moment.epoch() + (1 << 59) * 1us
-
-// Slopes that differ by a smaller share than this are the same slope, rounded two ways.
-const rounding = 1e-12
 
 // This is only meaningful for floors that climb, whose slope has a low bound above zero.
 pub fn project(floors: [Reading], rate: Slope, limit: Int) -> Projection {

@@ -5,6 +5,7 @@ pub module
 
 must not panic
 
+import ./leak
 import ./pairs
 import ./projection
 import ./record { Grid, Record }
@@ -23,6 +24,7 @@ pub type Slope = slope.Slope
 pub type Tolerance = trend.Tolerance
 pub type Verdict = trend.Verdict
 pub type Trend = trend.Trend
+pub type Leak = leak.Leak
 pub type Range = projection.Range
 pub type Projection = projection.Projection
 
@@ -34,7 +36,8 @@ pub data Settings {
   block: Width,
 
   // The fastest climb that you could ignore, in the readings' unit. The verdict is level only once
-  // the floors rule out anything faster, so at 0, floors that scatter tend to stay undecided.
+  // the floors rule out anything faster, so at 0, floors that scatter tend to stay undecided. A
+  // current leak has to be faster than this.
   tolerance_per_hour: Tolerance,
 
   // The default is strict because a detector is asked again and again, and each time is a chance.
@@ -122,6 +125,12 @@ pub fn Detector.projection(self, limit: Int) -> Projection? {
   if current.verdict != :climbing { return none }
   rate = current.slope else panic("floors that climb have a slope")
   projection.project(@finished_floors(), rate, limit)
+}
+
+// Returns the leak that is going on now, or none if no view's newest floors show one. Unlike the
+// trend, it isn't outvoted by a long healthy past, or kept up by a climb that has ended.
+pub fn Detector.current_leak(self) -> Leak? {
+  (try leak.strongest_stretch(@recent, @settings.tolerance_per_hour)).summary()
 }
 
 // When the current record began.

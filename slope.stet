@@ -10,6 +10,9 @@ import ./record { Reading }
 // allows, and likewise over `high`.
 pub data Slope { low: F64, median: F64, high: F64 }
 
+// Slopes that differ by a smaller share than this are the same slope, rounded two ways.
+pub const rounding = 1e-12
+
 // Returns none if there are too few floors to bound the slope.
 pub fn estimate(floors: [Reading], significance: Significance) -> Slope? {
   proved require floors.size <= 1024
@@ -33,6 +36,12 @@ pub fn estimate(floors: [Reading], significance: Significance) -> Slope? {
     median: median(slopes),
     high: slopes[slopes.size - ruled_out],
   }
+}
+
+pub fn median_slope(floors: [Reading]) -> F64 {
+  proved require 2 <= floors.size <= 1024
+
+  median(pair_slopes(floors).sorted())
 }
 
 fn pair_slopes(floors: [Reading]) -> List<F64> {

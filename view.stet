@@ -13,6 +13,9 @@ const max_floors = 33
 // `floors` has the lowest reading of each of the newest blocks that have any, oldest first.
 pub data View { width: Width, floors: List<Reading> }
 
+// The newest block is left out, as in the whole record.
+pub fn View.finished_floors(self) -> [Reading] { @floors[..max(@floors.size - 1, 0)] }
+
 pub fn empty_views(first_grid: Grid) -> List<View> {
   claim are_views_of(result, [], first_grid)
 

@@ -1,0 +1,118 @@
+import risingfloor { Detector, Leak, Settings, Significance, Slope }
+
+fn at_hour(hour: Int) -> Moment { Moment.epoch() + hour * 1h }
+
+const hourly = Settings { block: 1h, tolerance_per_hour: 10.0 }
+
+// Takes a reading at each whole hour, up to and including the last.
+fn watch(last_hour: Int, value: fn(Int) -> Int, settings: Settings = hourly) -> Detector {
+  var detector = Detector.new(at_hour(0), settings)
+  for hour in 0..=last_hour { detector.add(at_hour(hour), value(hour)) }
+  detector
+}
+
+fn late_leak(hour: Int) -> Int { 1000 + 100 * max(hour - 10_000, 0) }
+
+fn straight_leak(width: Duration, blocks: Size, first_hour: Int, per_hour: F64) -> Leak {
+  slope = Slope { low: per_hour, median: per_hour, high: per_hour }
+  Leak { width, blocks, first_floor_at: at_hour(first_hour), slope }
+}
+
+test "a leak after 10,000 healthy hours is found in twelve" {
+  expect watch(10_011, late_leak).current_leak() is none
+  expect watch(10_012, late_leak).current_leak() is some(leak)
+    and leak.width == 1h
+    and leak.blocks == 16
+    and leak.first_floor_at == at_hour(9996)
+    and leak.slope.median == 100.0
+  expect watch(10_016, late_leak).current_leak() == straight_leak(1h, 16, 10_000, 100.0)
+}
+
+test "a late low reading lowers every view, and ends the leak" {
+  var detector = watch(10_016, late_leak)
+  at = at_hour(10_015) + 30m
+  detector.add(at, 900)
+  expect detector.views().count(view => view.floors.any(f => f.at == at and f.value == 900)) == 12
+  expect detector.current_leak() is none
+}
+
+test "a restart ends the leak" {
+  var detector = watch(10_016, late_leak)
+  detector.restart(at_hour(10_017))
+  expect detector.views().count(view => view.floors.is_empty()) == 12
+  expect detector.current_leak() is none
+}
+
+test "a leak needs 16 finished floors, though a verdict doesn't" {
+  young = watch(15, hour => 100 * hour)
+  expect young.trend().verdict == :climbing and young.current_leak() is none
+  expect watch(16, hour => 100 * hour).current_leak() == straight_leak(1h, 16, 0, 100.0)
+  expect Detector.new(at_hour(0), hourly).current_leak() is none
+}
+
+test "a tie goes to the stretch that begins earliest, and then to the narrower" {
+  expect watch(100, hour => 100 * hour).current_leak() == straight_leak(4h, 24, 4, 100.0)
+
+  // Sixteen floors of two hours begin at hour 0 too.
+  expect watch(32, hour => 100 * hour).current_leak() == straight_leak(1h, 32, 0, 100.0)
+}
+
+test "bounds that differ only by rounding are tied" {
+  for seconds in 1..=100 {
+    var detector = Detector.new(at_hour(0), Settings { ..hourly, block: seconds * 1s })
+    for block in 0..=100 { detector.add(at_hour(0) + block * seconds * 1s, 7 * block) }
+    expect detector.current_leak() is some(leak)
+      and leak.width == seconds * 4s
+      and leak.blocks == 24
+  }
+}
+
+test "a bound that's higher by a billionth isn't tied" {
+  detector = watch(100, hour => 1_000_000_000 * hour + max(hour - 84, 0))
+  expect detector.current_leak() == straight_leak(1h, 16, 84, 1_000_000_001.0)
+}
+
+test "a pace has to be above the tolerance" {
+  tolerable = watch(100, hour => 10 * hour)
+  expect tolerable.trend().verdict == :climbing and tolerable.current_leak() is none
+  expect watch(100, hour => 11 * hour).current_leak()?.slope.median == 11.0
+}
+
+test "one step is never a leak" {
+  var detector = Detector.new(at_hour(0), hourly)
+  for hour in 0..=199 {
+    detector.add(at_hour(hour), if hour < 50 { 1000 } else { 5000 })
+    expect detector.current_leak() is none
+  }
+}
+
+test "a climb that has stopped is no longer a leak, though the verdict is still climbing" {
+  for last_hour in 40..=80 {
+    detector = watch(last_hour, hour => 100 * min(hour, 40))
+    expect (detector.current_leak() is not none) == (last_hour <= 57)
+    expect detector.trend().verdict == :climbing
+  }
+}
+
+test "a staircase is found by a view that's as wide as its steps" {
+  expect watch(540, hour => hour / 32 * 640).current_leak() == straight_leak(32h, 16, 0, 20.0)
+}
+
+test "the current floor has to be above the median, however large the values" {
+  base = each(0, Int.min_value(), Int.max_value() - 10_240)
+
+  // The stretch of 16 steps has a median of 4,800. The dip is in a block that it doesn't judge yet.
+  dip = each(4799, 4800, 4801)
+  detector = watch(540, hour => base + (if hour == 539 { dip } else { hour / 32 * 640 }))
+  expect (detector.current_leak() is not none) == (dip > 4800)
+}
+
+test "the significance and the most blocks make no difference to a leak" {
+  settings = Settings { ..hourly, significance: each(Significance.all), max_blocks: each(16, 1024) }
+  for last_hour in 100..130 {
+    expect watch(last_hour, scattered_leak, settings).current_leak()
+      == watch(last_hour, scattered_leak).current_leak()
+  }
+}
+
+fn scattered_leak(hour: Int) -> Int { 100 * max(hour - 100, 0) + hour * 137 % 401 }
