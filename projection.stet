@@ -24,20 +24,31 @@ pub fn project(floors: [Reading], rate: Slope, limit: Int) -> Projection {
     floors[floors.size - 1].at <= range.earliest <= range.likely <= range.latest
   }
 
-  newest = floors[floors.size - 1]
-  if newest.value >= limit { return :reached }
+  project_from(floors[floors.size - 1], floors, rate, limit)
+}
+
+// The lines come from `floors`, but `current` is the latest word on where the floor is.
+pub fn project_from(current: Reading, floors: [Reading], rate: Slope, limit: Int) -> Projection {
+  proved require 1 <= floors.size <= 1024
+  claim (result is :reached) == (current.value >= limit)
+  claim if result is :expected(range) {
+    current.at <= range.earliest <= range.likely <= range.latest
+  }
+
+  if current.value >= limit { return :reached }
 
   // A line through all the floors resists a stray one, but lags if the leak has changed its pace.
   // So the range also covers the lines that start from the newest floor, at any recent pace.
+  newest = floors[floors.size - 1]
   pace = widen_to_recent_pace(rate, floors)
   likely = crossing(floors, rate.median, limit)
   earliest = min(crossing(floors, rate.high, limit), crossing([newest], pace.high, limit))
   latest = max(crossing(floors, rate.low, limit), crossing([newest], pace.low, limit))
 
   // The floor was still under the limit at the newest reading of it, whatever a line says.
-  middle = max(likely, newest.at)
+  middle = max(likely, current.at)
   :expected(Range {
-    earliest: min(max(earliest, newest.at), middle),
+    earliest: min(max(earliest, current.at), middle),
     likely: middle,
     latest: max(latest, middle),
   })

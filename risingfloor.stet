@@ -133,6 +133,25 @@ pub fn Detector.current_leak(self) -> Leak? {
   (try leak.strongest_stretch(@recent, @settings.tolerance_per_hour)).summary()
 }
 
+// Projects when the current leak will take the floor to `limit`, or returns none if there's no
+// current leak. The peaks will get there sooner, so leave room for them in the limit.
+pub fn Detector.leak_projection(self, limit: Int) -> Projection? {
+  claim (result is none) == (@current_leak() is none)
+  claim if result is some(found) {
+    leak.current_floor(@views()) is some(current)
+      and (found is :reached) == (current.value >= limit)
+  }
+
+  claim if result is some(:expected(range)) {
+    leak.current_floor(@views()) is some(current)
+      and current.at <= range.earliest <= range.likely <= range.latest
+  }
+
+  stretch = try leak.strongest_stretch(@recent, @settings.tolerance_per_hour)
+  current = leak.current_floor(@recent) else panic("a leak has a current floor")
+  projection.project_from(current, stretch.floors, stretch.slope, limit)
+}
+
 // When the current record began.
 pub fn Detector.start(self) -> Moment { @record.grid.start }
 

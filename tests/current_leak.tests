@@ -1,4 +1,4 @@
-import risingfloor { Detector, Leak, Settings, Significance, Slope }
+import risingfloor { Detector, Leak, Projection, Range, Settings, Significance, Slope }
 
 fn at_hour(hour: Int) -> Moment { Moment.epoch() + hour * 1h }
 
@@ -116,3 +116,40 @@ test "the significance and the most blocks make no difference to a leak" {
 }
 
 fn scattered_leak(hour: Int) -> Int { 100 * max(hour - 100, 0) + hour * 137 % 401 }
+
+fn due_at(hour: Int) -> Projection {
+  :expected(Range { earliest: at_hour(hour), likely: at_hour(hour), latest: at_hour(hour) })
+}
+
+test "a late leak is projected from its own stretch" {
+  detector = watch(10_016, late_leak)
+  expect detector.leak_projection(5000) == due_at(10_040)
+  expect detector.leak_projection(2501) is some(:expected(_))
+  expect detector.leak_projection(2500) == :reached
+  expect detector.projection(each(2500, 5000)) is none
+}
+
+test "a leak in a wide view is projected from that view's floors" {
+  expect watch(100, hour => 100 * hour).leak_projection(20_000) == due_at(200)
+  expect watch(540, hour => hour / 32 * 640).leak_projection(20_000) == due_at(1000)
+}
+
+test "nothing is projected without a current leak, even at the limit" {
+  limit = each(0, 20_000)
+  expect watch(100, hour => 10 * hour).leak_projection(limit) is none
+  expect watch(80, hour => 100 * min(hour, 40)).leak_projection(limit) is none
+}
+
+// The stretch's newest floor is 9,600, at hour 480.
+test "the current floor decides whether the limit is reached, and not the stretch's newest" {
+  expect watch(540, hour => hour / 32 * 640).leak_projection(10_240) == :reached
+
+  dipped = watch(540, hour => if hour == 539 { 6000 } else { hour / 32 * 640 })
+  expect dipped.leak_projection(9000) == due_at(539)
+}
+
+test "a time before the current floor's becomes that time" {
+  detector = watch(540, hour => hour / 32 * 640)
+  expect detector.leak_projection(10_300) == due_at(539)
+  expect detector.leak_projection(10_800) == due_at(540)
+}
