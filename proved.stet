@@ -3,7 +3,7 @@
 
 import ./pairs { is_significant, passes_test, rising_pairs }
 import ./record { Grid, MaxBlocks, are_floors_of, block_of, doubled_to_fit, used_blocks }
-import ./risingfloor { Detector, Reading, Significance }
+import ./risingfloor { Detector, Reading, Significance, Trend }
 import ./slope { are_in_order, never_rise }
 import ./trend { ends_on_highest }
 
@@ -25,12 +25,18 @@ pub proof fn peaks_alone_never_climb(detector: Detector, baseline: Int, limit: I
   floors_that_never_rise_never_climb(detector, limit)
 }
 
-// However the floors scatter or drift, raising any of the other readings changes no answer.
-pub proof fn taller_peaks_change_nothing(detector: Detector, taller: Detector, limit: Int) {
+// However the whole record's floors scatter or drift, raising any of the other readings changes
+// nothing that it says. Some of those may be a view's floors, and so begin or end a current leak.
+pub proof fn taller_peaks_leave_the_whole_record(detector: Detector, taller: Detector, limit: Int) {
   require began_alike(detector, taller), are_raised(taller.readings(), detector.readings())
   require every floor in detector.floors() { taller.readings().has(floor) }
   claim taller.floors() == detector.floors() and taller.block_width() == detector.block_width()
-  claim identical(taller.trend(), detector.trend())
+  claim identical(Trend { ..taller.trend(), verdict: detector.trend().verdict }, detector.trend())
+  claim (taller.trend().verdict == :climbing) == (detector.trend().verdict == :climbing)
+  claim if (taller.current_leak() is none) == (detector.current_leak() is none) {
+    taller.trend().verdict == detector.trend().verdict
+  }
+
   claim taller.projection(limit) == detector.projection(limit)
 
   first = Grid { start: detector.start(), width: detector.settings.block }
@@ -49,12 +55,32 @@ pub proof fn taller_peaks_change_nothing(detector: Detector, taller: Detector, l
   floors_are_unique(detector.floors(), taller.floors(), taller.readings(), grid)
 }
 
+// Raising readings that are floors neither of the whole record nor of a view changes no answer.
+pub proof fn taller_peaks_change_nothing(detector: Detector, taller: Detector, limit: Int) {
+  require began_alike(detector, taller), are_raised(taller.readings(), detector.readings())
+  require every floor in detector.floors() { taller.readings().has(floor) }
+  require every view in detector.views() {
+    every floor in view.floors { taller.readings().has(floor) }
+  }
+
+  claim taller.floors() == detector.floors() and taller.block_width() == detector.block_width()
+  claim taller.views() == detector.views()
+  claim identical(taller.trend(), detector.trend())
+  claim taller.projection(limit) == detector.projection(limit)
+  claim identical(taller.current_leak(), detector.current_leak())
+  claim taller.leak_projection(limit) == detector.leak_projection(limit)
+
+  taller_peaks_leave_the_whole_record(detector, taller, limit)
+}
+
 pub proof fn order_and_repeats_change_nothing(a: Detector, b: Detector, limit: Int) {
   require began_alike(a, b)
   require every reading in a.readings() { b.readings().has(reading) }
   require every reading in b.readings() { a.readings().has(reading) }
   claim a.floors() == b.floors() and a.block_width() == b.block_width()
   claim identical(a.trend(), b.trend()) and a.projection(limit) == b.projection(limit)
+  claim a.views() == b.views() and identical(a.current_leak(), b.current_leak())
+  claim a.leak_projection(limit) == b.leak_projection(limit)
 
   taller_peaks_change_nothing(a, b, limit)
 }
@@ -72,7 +98,8 @@ pub proof fn floors_that_never_rise_are_level(detector: Detector) {
 
   require never_rise(floors), floors.size >= blocks_needed(detector.settings.significance)
 
-  claim detector.trend().verdict == :level
+  claim detector.trend().verdict
+    == if detector.current_leak() is none { :level } else { :undecided }
 
   prove are_in_order(floors)
   a_verdict_needs_enough_blocks(detector)

@@ -95,7 +95,8 @@ pub fn Detector.restart(edit self, at: Moment) {
   self = Detector.new(at, @settings)
 }
 
-// Tests the floors of the finished blocks for a steady climb.
+// Tests the floors of the finished blocks for a steady climb. They aren't called level while
+// there's a current leak.
 pub fn Detector.trend(self) -> Trend {
   spec judged = @finished_floors()
   claim result.blocks == judged.size and pairs.are_pairs_of(result.pairs, judged)
@@ -103,9 +104,15 @@ pub fn Detector.trend(self) -> Trend {
   claim (result.verdict == :climbing) == pairs.passes_test(judged, @settings.significance)
   claim (result.verdict == :level)
     == (trend.is_within(result.slope, @settings.tolerance_per_hour)
-      and trend.show_no_climb(judged, @settings.significance))
+      and trend.show_no_climb(judged, @settings.significance)
+      and @current_leak() is none)
 
-  trend.judge(@finished_floors(), @settings.significance, @settings.tolerance_per_hour)
+  whole = trend.judge(@finished_floors(), @settings.significance, @settings.tolerance_per_hour)
+  if whole.verdict == :level and @current_leak() is not none {
+    return Trend { ..whole, verdict: :undecided }
+  }
+
+  whole
 }
 
 // Projects when the floor will reach `limit`, or returns none unless the verdict is climbing. The
@@ -121,9 +128,9 @@ pub fn Detector.projection(self, limit: Int) -> Projection? {
     judged[judged.size - 1].at <= range.earliest <= range.likely <= range.latest
   }
 
-  current = @trend()
-  if current.verdict != :climbing { return none }
-  rate = current.slope else panic("floors that climb have a slope")
+  whole = trend.judge(@finished_floors(), @settings.significance, @settings.tolerance_per_hour)
+  if whole.verdict != :climbing { return none }
+  rate = whole.slope else panic("floors that climb have a slope")
   projection.project(@finished_floors(), rate, limit)
 }
 

@@ -1,4 +1,4 @@
-import risingfloor { Detector, Leak, Projection, Range, Settings, Significance, Slope }
+import risingfloor { Detector, Leak, Projection, Range, Settings, Significance, Slope, Trend }
 
 fn at_hour(hour: Int) -> Moment { Moment.epoch() + hour * 1h }
 
@@ -152,4 +152,16 @@ test "a time before the current floor's becomes that time" {
   detector = watch(540, hour => hour / 32 * 640)
   expect detector.leak_projection(10_300) == due_at(539)
   expect detector.leak_projection(10_800) == due_at(540)
+}
+
+test "a verdict that would be level is undecided while there's a current leak" {
+  before = watch(10_011, late_leak).trend()
+  expect before.verdict == :level
+
+  // No block of the whole record finishes in these hours, so the rest of the trend is the same.
+  expect watch(each(10_012, 10_016), late_leak).trend() == Trend { ..before, verdict: :undecided }
+
+  var detector = watch(10_016, late_leak)
+  detector.add(at_hour(10_015) + 30m, 900)
+  expect detector.trend() == before
 }
