@@ -1,5 +1,5 @@
-// Compares a detector's slopes and projected times with a slow model in exact fractions. The model
-// follows README.md and NOTES.md, and shares no code with the package.
+// Compares a detector's slopes, current leak and projected times with a slow model in exact
+// fractions. The model follows README.md and NOTES.md, and shares no code with the package.
 
 import big { Integer }
 import random
@@ -49,8 +49,7 @@ fn convinces(agreeing: Int, blocks: Int, significance: Significance) -> Bool {
   lead - 1.0 >= z * (n * (n - 1.0) * (2.0 * n + 5.0) / 18.0).sqrt()
 }
 
-// Finds each bound by trying every pair's slope in turn, until the test can't rule one out.
-fn plain_rates(floors: [Reading], significance: Significance) -> Rates? {
+fn steps_of(floors: [Reading]) -> List<Step> {
   var steps = List<Step>()
   for index, from in floors {
     for to in floors[index + 1..] {
@@ -58,6 +57,12 @@ fn plain_rates(floors: [Reading], significance: Significance) -> Rates? {
     }
   }
 
+  steps
+}
+
+// Finds each bound by trying every pair's slope in turn, until the test can't rule one out.
+fn plain_rates(floors: [Reading], significance: Significance) -> Rates? {
+  var steps = steps_of(floors)
   if not convinces(steps.size, floors.size, significance) { return none }
 
   steps.sort_with((a, b) => b.is_steeper(a))
@@ -200,6 +205,113 @@ test "the projected times agree with exact fractions" (seed: Int) {
     for index, time in plain_times(floors, rates, changed, limit) {
       allowed = 1us + (time - floors[0].at) / 1_000_000_000_000
       expect time - allowed <= found[index] <= time + allowed
+    }
+  }
+}
+
+data PlainLeak { width: Duration, floors: List<Reading>, rates: Rates }
+
+fn whole(number: Int) -> Fraction {
+  Fraction { top: Integer.from_int(number), bottom: Integer.from_int(1) }
+}
+
+fn current_floor(detector: Detector) -> Reading {
+  floors = detector.views()[0].floors
+  floors[floors.size - 2]
+}
+
+// Takes the views as given, since tests/views.tests compares those with a model of their own.
+fn plain_leak(detector: Detector, tolerance_per_hour: Int) -> PlainLeak? {
+  tolerance = Step { change: tolerance_per_hour, micros: 3_600_000_000 }.rate()
+  var leaks = List<PlainLeak>()
+  for view in detector.views() {
+    for count in [16, 24, 32] {
+      if view.floors.size < count + 1 { continue }
+      floors = view.floors.last_items(count + 1).first_items(count)
+      middle = median_of(floors.map(floor => whole(floor.value)))
+      if not middle.is_under(whole(current_floor(detector).value)) { continue }
+
+      halves = floors.chunks(count / 2).map(half => median_of(steps_of(half).map(s => s.rate())))
+      if not halves.all(rate => tolerance.is_under(rate)) { continue }
+
+      rates = plain_rates(floors, :one_in_1000) else panic("sixteen are enough")
+      if tolerance.is_under(rates.low) {
+        leaks.push(PlainLeak { width: view.width, floors, rates })
+      }
+    }
+  }
+
+  leaks.sort_by(leak => (leak.floors[0].at, leak.width))
+  leaks.first_where(
+    leak => not leaks.any(other => is_plainly_under(leak.rates.low, other.rates.low))
+  )
+}
+
+// Whether one rate is under another by more than a trillionth of it.
+fn is_plainly_under(rate: Fraction, other: Fraction) -> Bool {
+  rate.is_under(Fraction {
+    top: other.top.mul_int(999_999_999_999),
+    bottom: other.bottom.mul_int(1_000_000_000_000),
+  })
+}
+
+// Its floors drift, by steps or smoothly, and scatter. The drift changes partway, there are gaps,
+// and the last readings may dip. Returns it with its tolerance, which is near its drift or zero.
+fn draw_service(edit rng: random.Rng) -> (Detector, Int) {
+  start = Moment.epoch() + rng.between(-1, 1) * draw_size(edit rng, 58) * 1us
+  width = 1 + draw_size(edit rng, 36)
+  unit = 1 + draw_size(edit rng, 24)
+  tolerance = rng.below(3) * unit * 3_600_000_000 / width * 7 / 10
+  settings = Settings { block: width * 1us, tolerance_per_hour: F64(tolerance) }
+  var detector = Detector.new(start, settings)
+
+  base = rng.between(-1, 1) * draw_size(edit rng, 62)
+  drift = rng.between(-1, 4) * unit
+  extra_drift = rng.between(-3, 6) * unit
+  scatter = draw_size(edit rng, 6) * unit
+  stair = 1 + draw_size(edit rng, 3)
+  last = rng.between(10, 150)
+  turn = last - rng.below(40)
+  dip = rng.below(2) * draw_size(edit rng, 8) * unit
+  var block = 0
+  while block < last {
+    block += draw_size(edit rng, 2)
+    value = drift * (block / stair * stair)
+      + extra_drift * max(block - turn, 0)
+      + rng.between(0, scatter)
+      - (if block > last - 4 { dip } else { 0 })
+    detector.add(start + (block * width + rng.below(width)) * 1us, base + value)
+  }
+
+  (detector, tolerance)
+}
+
+test "the current leak and its projection agree with exact fractions" (seed: Int) {
+  var rng = random.new(seed)
+  (detector, tolerance) = draw_service(edit rng)
+  expected = plain_leak(detector, tolerance) else {
+    expect detector.current_leak() is none and detector.leak_projection(0) is none
+    return
+  }
+
+  PlainLeak { width, floors, rates } = expected
+  leak = detector.current_leak() else panic("the leak was missed")
+  expect (leak.width, leak.blocks, leak.first_floor_at) == (width, floors.size, floors[0].at)
+  expect (leak.slope.low / per_hour(rates.low) - 1.0).abs() <= 1e-14
+  expect (leak.slope.median / per_hour(rates.median) - 1.0).abs() <= 1e-14
+  expect (leak.slope.high / per_hour(rates.high) - 1.0).abs() <= 1e-14
+  expect detector.trend().verdict != :level
+
+  current = current_floor(detector)
+  changed = changed_rates(floors, rates.median)
+  expect detector.leak_projection(current.value) == :reached
+  for bits in 0..=60 by 10 {
+    limit = current.value + 1 + rng.below(1 << bits)
+    some(:expected(range)) = detector.leak_projection(limit) else panic("the limit is still ahead")
+    found = [range.earliest, range.likely, range.latest]
+    for index, time in plain_times(floors, rates, changed, limit) {
+      allowed = 1us + (time - floors[0].at) / 1_000_000_000_000
+      expect (found[index] - max(time, current.at)).abs() <= allowed
     }
   }
 }
