@@ -105,3 +105,27 @@ test "a leak that keeps its pace keeps a narrow range" {
 
   expect narrow >= 196
 }
+
+test "when a leak's stretch ends in a line, its range holds the time when that meets the limit" (
+  seed: Int,
+) {
+  var rng = random.new(seed), history = draw_history(edit rng)
+  while not leak_ends_on_line(history.0, history.1) { history = draw_history(edit rng) }
+
+  (detector, line) = history
+  minutes = 1 + rng.below(1 << rng.below(20))
+  due = start + (line.minute + minutes) * 1m
+  expect detector.leak_projection(line.value + line.per_minute * minutes) is some(:expected(range))
+    and range.earliest - 1s <= due <= range.latest + 1s
+}
+
+// Whether the line rises, and has the current floor and the last eight of the leak's stretch.
+fn leak_ends_on_line(detector: Detector, line: Line) -> Bool {
+  leak = detector.current_leak() else return false
+  view = detector.views().first_where(view => view.width == leak.width) else panic("it has a view")
+  floors =
+    view.finished_floors().last_items(8) + detector.views()[0].finished_floors().last_items(1)
+  line.per_minute > 0 and floors.all(floor => {
+    floor.value == line.value + line.per_minute * ((floor.at - start) / 1m - line.minute)
+  })
+}

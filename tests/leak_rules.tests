@@ -1,0 +1,65 @@
+// Tries the rules about the current leak that must always hold, on drawn records.
+
+import random
+import risingfloor { Detector, Settings, end_of_calendar }
+
+const dawn = Moment.epoch() - (1 << 59) * 1us
+
+// Small numbers are as likely as large ones.
+fn draw_size(edit rng: random.Rng, max_bits: Int) -> Int {
+  rng.below(1 << rng.between(0, max_bits))
+}
+
+test "16 floors that each rise faster than the tolerance are a leak, after any past" (seed: Int) {
+  var rng = random.new(seed)
+  width = 1 + draw_size(edit rng, 36)
+  tolerance = draw_size(edit rng, 30)
+  var detector =
+    Detector.new(dawn, Settings { block: width * 1us, tolerance_per_hour: F64(tolerance) })
+
+  var block = draw_size(edit rng, 59) / width
+  for _ in 0..rng.below(200) {
+    detector.add(dawn + block * width * 1us, rng.between(-1, 1) * draw_size(edit rng, 62))
+    block += 1 + draw_size(edit rng, 12)
+  }
+
+  // Each rise is the least that's faster than the tolerance, or now and then far more.
+  var micros = block * width, value = rng.between(-1, 1) * draw_size(edit rng, 62)
+  for _ in 0..16 {
+    detector.add(dawn + micros * 1us, value)
+    block += 1 + draw_size(edit rng, 3)
+    wait = block * width + rng.below(width) - micros
+    micros += wait
+    value += Int(i128(tolerance) * wait / 3_600_000_000) + 1
+    if rng.below(8) == 0 { value += draw_size(edit rng, 50) }
+  }
+
+  detector.add(dawn + micros * 1us, Int.min_value())
+  expect detector.current_leak() is some(leak) and leak.slope.low > F64(tolerance)
+}
+
+test "neither taller peaks nor one step is a leak, even at a tolerance of zero" (seed: Int) {
+  var rng = random.new(seed)
+  var detector = Detector.new(dawn, Settings { block: 10m, tolerance_per_hour: 0.0 })
+  step = rng.between(-1, 2) * draw_size(edit rng, 40)
+  step_at = rng.below(1500)
+  growth = draw_size(edit rng, 30)
+  for minute in 0..1500 {
+    garbage = minute % 7 * (minute * growth + rng.below(1000))
+    detector.add(dawn + minute * 1m, garbage + (if minute < step_at { 0 } else { step }))
+    if minute % 10 == 0 { expect detector.current_leak() is none }
+  }
+}
+
+test "a leak from the least value to the greatest, across the whole calendar, has finite slopes" {
+  var detector =
+    Detector.new(dawn, Settings { block: each(1us, (1 << 56) * 1us), tolerance_per_hour: 0.0 })
+  for step in 0..16 {
+    detector.add(dawn + step * (1 << 56) * 1us, Int(i128(Int.min_value()) + i128(step) * (1 << 60)))
+  }
+
+  detector.add(end_of_calendar, Int.max_value())
+  expect detector.current_leak() is some(leak) and leak.slope.median.is_near(16.0 * 3600e6, 1.0)
+  expect detector.leak_projection(Int.max_value()) is some(:expected(range))
+    and end_of_calendar - range.earliest < 1s
+}
