@@ -22,13 +22,11 @@ pub data Leak {
 }
 
 // The last finished floors of one view.
-pub data Stretch { width: Width, floors: List<Reading>, slope: Slope }
+pub data Stretch { width: Width, floors: List<Reading>, slope: Slope } where 16 <= floors.size <= 32
 
 const stretch_sizes = [16, 24, 32]
 
 pub fn Stretch.summary(self) -> Leak {
-  proved require not @floors.is_empty()
-
   Leak { width: @width, blocks: @floors.size, first_floor_at: @floors[0].at, slope: @slope }
 }
 
@@ -75,6 +73,7 @@ fn leak_slope(floors: [Reading], current: Reading, tolerance: Tolerance) -> Slop
     median_slope(floors[..half]) > tolerance and median_slope(floors[half..]) > tolerance
   if not halves_climb { return none }
 
+  proof pairs.eight_floors_are_enough(floors.size)
   slope = estimate(floors, :one_in_1000) else panic("sixteen floors are enough")
   if slope.low > tolerance { slope } else { none }
 }

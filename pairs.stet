@@ -119,6 +119,11 @@ pub proof fn counts_decide_the_test(floors: [Reading], significance: Significanc
     == passes_test(floors, significance)
 }
 
+pub proof fn eight_floors_are_enough(blocks: Size) {
+  require 8 <= blocks <= 1024
+  claim is_significant(blocks * (blocks - 1) / 2, blocks, :one_in_1000)
+}
+
 proof fn lead_decides_the_test(floors: [Reading], significance: Significance) {
   require floors.size <= 1024, rising_pairs(floors) <= 1024 * floors.size
 

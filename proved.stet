@@ -6,6 +6,7 @@ import ./record { Grid, MaxBlocks, are_floors_of, block_of, doubled_to_fit, used
 import ./risingfloor { Detector, Reading, Significance, Trend }
 import ./slope { are_in_order, never_rise }
 import ./trend { ends_on_highest }
+import ./view { are_newest_floors_of }
 
 // If the readings never go under some baseline, and come back to it in each finished block, then
 // no peaks at all can make the verdict climbing or get a time projected.
@@ -71,6 +72,13 @@ pub proof fn taller_peaks_change_nothing(detector: Detector, taller: Detector, l
   claim taller.leak_projection(limit) == detector.leak_projection(limit)
 
   taller_peaks_leave_the_whole_record(detector, taller, limit)
+  prove taller.views().size == detector.views().size
+  prove every index, view in detector.views() { taller.views()[index] == view } by {
+    grid = Grid { start: detector.start(), width: view.width }
+    prove taller.views()[index].width == view.width
+    prove are_newest_floors_of(view.floors, taller.readings(), grid)
+    newest_floors_are_unique(view.floors, taller.views()[index].floors, taller.readings(), grid)
+  }
 }
 
 pub proof fn order_and_repeats_change_nothing(a: Detector, b: Detector, limit: Int) {
@@ -228,4 +236,24 @@ proof fn only_times_decide_the_width(
 proof fn floors_are_unique(a: [Reading], b: [Reading], readings: [Reading], grid: Grid) {
   require are_floors_of(a, readings, grid), are_floors_of(b, readings, grid)
   claim a == b
+}
+
+proof fn newest_floors_are_unique(a: [Reading], b: [Reading], readings: [Reading], grid: Grid) {
+  require are_newest_floors_of(a, readings, grid), are_newest_floors_of(b, readings, grid)
+  claim a == b
+
+  neither_reaches_further_back(a, b, readings, grid)
+  neither_reaches_further_back(b, a, readings, grid)
+  floors_are_unique(a, b, a + b, grid)
+}
+
+// If `a` had a floor that was too old for `b`, it would need room for that and all 33 of b's.
+proof fn neither_reaches_further_back(a: [Reading], b: [Reading], readings: [Reading], grid: Grid) {
+  require are_newest_floors_of(a, readings, grid), are_newest_floors_of(b, readings, grid)
+  claim every floor in a { b.has(floor) }
+
+  if a.size > 0 and b.size == 33 and block_of(a[0], grid) < block_of(b[0], grid) {
+    prove every floor in b { a[1..].has(floor) }
+    pigeonhole(b, floor => floor, a[1..])
+  }
 }
