@@ -2,9 +2,9 @@
 
 must not panic
 
-import ./pairs { count_pairs }
+import ./pairs { count_pairs, passes_test }
 import ./record { Reading, Width }
-import ./slope { Slope, estimate, median_slope, rounding }
+import ./slope { Slope, are_in_order, estimate, median_slope, rounding }
 import ./trend { Tolerance }
 import ./view { View }
 
@@ -27,21 +27,55 @@ pub data Stretch { width: Width, floors: List<Reading>, slope: Slope } where 16 
 const stretch_sizes = [16, 24, 32]
 
 pub fn Stretch.summary(self) -> Leak {
+  claim result.width == @width and result.blocks == @floors.size
+  claim result.first_floor_at == @floors[0].at and identical(result.slope, @slope)
+
   Leak { width: @width, blocks: @floors.size, first_floor_at: @floors[0].at, slope: @slope }
 }
 
 // The narrowest view's newest finished floor.
-pub fn current_floor(views: [View]) -> Reading? { (try views.first()).finished_floors().last() }
+pub fn current_floor(views: [View]) -> Reading? {
+  claim (result is not none) == (views.size > 0 and views[0].floors.size >= 2)
+  claim if result is some(floor) { floor == views[0].floors[views[0].floors.size - 2] }
+
+  (try views.first()).finished_floors().last()
+}
 
 // Of the stretches that show a leak, returns the one with the highest low bound.
 pub fn strongest_stretch(views: [View], tolerance: Tolerance) -> Stretch? {
+  proved require every view in views { are_in_order(view.floors) }
+  claim (result is not none) == any_leak(views, tolerance)
+  claim if result is some(chosen) { is_strongest(chosen, views, tolerance) }
+
   leaking = leaking_stretches(views, try current_floor(views), tolerance)
-  highest = (try leaking.max_by(stretch => stretch.slope.low)).slope.low
-  tied = leaking.filter(stretch => stretch.slope.low >= highest * (1.0 - rounding))
-  tied.min_by(stretch => (stretch.floors[0].at, stretch.width))
+  prove every stretch in leaking { 0.0 < stretch.slope.low <= 1e31 }
+  prove any_leak(views, tolerance) == (leaking.size > 0)
+  prove every other: Stretch {
+    if is_leaking(other, views, tolerance) {
+      any stretch in leaking { identical(stretch, other) }
+    }
+  }
+
+  highest = try leaking.max_by(stretch => stretch.slope.low)
+  prove every stretch in leaking { stretch.slope.low <= highest.slope.low }
+  prove is_highest(highest, views, tolerance)
+  prove is_tied(highest, highest)
+  tied = leaking.filter(stretch => stretch.slope.low >= highest.slope.low * (1.0 - rounding))
+  winner = try tied.min_by(stretch => (stretch.floors[0].at, stretch.width))
+  prove wins_tie(winner, highest, views, tolerance)
+  winner
 }
 
 fn leaking_stretches(views: [View], current: Reading, tolerance: Tolerance) -> List<Stretch> {
+  proved require every view in views { are_in_order(view.floors) }
+  proved require current_floor(views) == current
+  claim every stretch in result { is_leaking(stretch, views, tolerance) }
+  claim every view in views {
+    every size in stretch_sizes {
+      if ends_in_leak(view, size, current, tolerance) { is_listed(view, size, result) }
+    }
+  }
+
   var leaking = List<Stretch>()
   for view in views {
     finished = view.finished_floors()
@@ -58,7 +92,11 @@ fn leaking_stretches(views: [View], current: Reading, tolerance: Tolerance) -> L
 
 // Returns the floors' slope, if they show a leak.
 fn leak_slope(floors: [Reading], current: Reading, tolerance: Tolerance) -> Slope? {
-  proved require 16 <= floors.size <= 32
+  proved require 16 <= floors.size <= 32, are_in_order(floors)
+  claim (result is not none) == shows_leak(floors, current, tolerance)
+  claim if result is not none { identical(result, estimate(floors, :one_in_1000)) }
+
+  proof pairs.counts_decide_the_test(floors, :one_in_1000)
 
   // Floors that fail the test have no low bound above zero. It's far quicker than the slopes, and
   // spares a healthy detector nearly all of them.
@@ -81,7 +119,83 @@ fn leak_slope(floors: [Reading], current: Reading, tolerance: Tolerance) -> Slop
 // This is in whole numbers, since a float can't tell large values apart.
 fn is_above_median(current: Reading, floors: [Reading]) -> Bool {
   proved require not floors.is_empty()
+  claim result == exceeds_median(current, floors)
 
   values = floors.map(floor => floor.value).sorted()
   2 * i128(current.value) > i128(values[(values.size - 1) / 2]) + values[values.size / 2]
+}
+
+pub spec fn any_leak(views: [View], tolerance: Tolerance) -> Bool {
+  current_floor(views) is some(current) and any view in views {
+    any size in [16, 24, 32] { ends_in_leak(view, size, current, tolerance) }
+  }
+}
+
+pub spec fn ends_in_leak(view: View, size: Int, current: Reading, tolerance: Tolerance) -> Bool {
+  0 <= size < view.floors.size and shows_leak(last_finished(view, size), current, tolerance)
+}
+
+pub spec fn last_finished(view: View, size: Int) -> [Reading] {
+  if 0 <= size < view.floors.size {
+    view.floors[view.floors.size - 1 - size..view.floors.size - 1]
+  } else {
+    []
+  }
+}
+
+spec fn is_listed(view: View, size: Int, stretches: [Stretch]) -> Bool {
+  any stretch in stretches {
+    stretch.width == view.width and stretch.floors == last_finished(view, size)
+  }
+}
+
+// It's a stretch of one of the views, with its own slope, and it shows a leak.
+pub spec fn is_leaking(stretch: Stretch, views: [View], tolerance: Tolerance) -> Bool {
+  [16, 24, 32].has(stretch.floors.size)
+    and (any view in views {
+      stretch.width == view.width and stretch.floors == last_finished(view, stretch.floors.size)
+    })
+    and identical(estimate(stretch.floors, :one_in_1000), some(stretch.slope))
+    and current_floor(views) is some(current)
+    and shows_leak(stretch.floors, current, tolerance)
+}
+
+pub spec fn is_strongest(chosen: Stretch, views: [View], tolerance: Tolerance) -> Bool {
+  is_leaking(chosen, views, tolerance) and any top: Stretch {
+    is_highest(top, views, tolerance) and wins_tie(chosen, top, views, tolerance)
+  }
+}
+
+spec fn is_highest(top: Stretch, views: [View], tolerance: Tolerance) -> Bool {
+  is_leaking(top, views, tolerance) and every other: Stretch {
+    if is_leaking(other, views, tolerance) { other.slope.low <= top.slope.low }
+  }
+}
+
+// Of the leaking stretches that are tied with `top`, it begins earliest, and then is the narrowest.
+spec fn wins_tie(chosen: Stretch, top: Stretch, views: [View], tolerance: Tolerance) -> Bool {
+  is_tied(chosen, top) and every other: Stretch {
+    if is_leaking(other, views, tolerance) and is_tied(other, top) {
+      chosen.floors[0].at < other.floors[0].at
+        or (chosen.floors[0].at == other.floors[0].at and chosen.width <= other.width)
+    }
+  }
+}
+
+spec fn is_tied(stretch: Stretch, top: Stretch) -> Bool {
+  stretch.slope.low >= top.slope.low * (1.0 - 1e-12)
+}
+
+pub spec fn shows_leak(floors: [Reading], current: Reading, tolerance: Tolerance) -> Bool {
+  16 <= floors.size <= 32
+    and estimate(floors, :one_in_1000) is some(bounds)
+    and bounds.low > tolerance
+    and median_slope(floors[..floors.size / 2]) > tolerance
+    and median_slope(floors[floors.size / 2..]) > tolerance
+    and exceeds_median(current, floors)
+}
+
+pub spec fn exceeds_median(current: Reading, floors: [Reading]) -> Bool {
+  values = floors.map(floor => floor.value).sorted()
+  floors.size > 0 and 2 * current.value > values[(floors.size - 1) / 2] + values[floors.size / 2]
 }

@@ -124,6 +124,14 @@ pub proof fn eight_floors_are_enough(blocks: Size) {
   claim is_significant(blocks * (blocks - 1) / 2, blocks, :one_in_1000)
 }
 
+pub proof fn enough_rising_pairs_pass(floors: [Reading], lead: Int, significance: Significance) {
+  require floors.size <= 1024,
+    0 <= lead <= 1024 * 1024,
+    is_significant(lead, floors.size, significance)
+  require lead <= 2 * rising_pairs(floors) - floors.size * (floors.size - 1) / 2
+  claim passes_test(floors, significance)
+}
+
 proof fn lead_decides_the_test(floors: [Reading], significance: Significance) {
   require floors.size <= 1024, rising_pairs(floors) <= 1024 * floors.size
 

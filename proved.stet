@@ -2,11 +2,11 @@
 // significance test. This file is only here for its proofs.
 
 import ./pairs { is_significant, passes_test, rising_pairs }
-import ./record { Grid, MaxBlocks, are_floors_of, block_of, doubled_to_fit, used_blocks }
+import ./record { Grid, MaxBlocks, Width, are_floors_of, block_of, doubled_to_fit, used_blocks }
 import ./risingfloor { Detector, Reading, Significance, Trend }
 import ./slope { are_in_order, never_rise }
 import ./trend { ends_on_highest }
-import ./view { are_newest_floors_of }
+import ./view { View, are_newest_floors_of, has_widths }
 
 // If the readings never go under some baseline, and come back to it in each finished block, then
 // no peaks at all can make the verdict climbing or get a time projected.
@@ -72,7 +72,7 @@ pub proof fn taller_peaks_change_nothing(detector: Detector, taller: Detector, l
   claim taller.leak_projection(limit) == detector.leak_projection(limit)
 
   taller_peaks_leave_the_whole_record(detector, taller, limit)
-  prove taller.views().size == detector.views().size
+  widths_are_unique(detector.views(), taller.views(), detector.settings.block)
   prove every index, view in detector.views() { taller.views()[index] == view } by {
     grid = Grid { start: detector.start(), width: view.width }
     prove taller.views()[index].width == view.width
@@ -236,6 +236,14 @@ proof fn only_times_decide_the_width(
 proof fn floors_are_unique(a: [Reading], b: [Reading], readings: [Reading], grid: Grid) {
   require are_floors_of(a, readings, grid), are_floors_of(b, readings, grid)
   claim a == b
+}
+
+proof fn widths_are_unique(a: [View], b: [View], first: Width) {
+  require has_widths(a, first), has_widths(b, first)
+  claim a.size == b.size and every index, view in a { view.width == b[index].width }
+
+  prove if a.size < b.size { b[a.size].width.micros() > 1 << 60 }
+  prove if b.size < a.size { a[b.size].width.micros() > 1 << 60 }
 }
 
 proof fn newest_floors_are_unique(a: [Reading], b: [Reading], readings: [Reading], grid: Grid) {

@@ -137,6 +137,14 @@ pub fn Detector.projection(self, limit: Int) -> Projection? {
 // Returns the leak that is going on now, or none if no view's newest floors show one. Unlike the
 // trend, it isn't outvoted by a long healthy past, or kept up by a climb that has ended.
 pub fn Detector.current_leak(self) -> Leak? {
+  spec tolerance = @settings.tolerance_per_hour
+  claim (result is not none) == leak.any_leak(@views(), tolerance)
+  claim if result is some(found) {
+    any stretch: leak.Stretch {
+      leak.is_strongest(stretch, @views(), tolerance) and identical(found, stretch.summary())
+    }
+  }
+
   (try leak.strongest_stretch(@recent, @settings.tolerance_per_hour)).summary()
 }
 

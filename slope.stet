@@ -3,7 +3,7 @@
 
 must not panic
 
-import ./pairs { Significance, is_significant }
+import ./pairs { Significance, is_significant, passes_test, rising_pairs }
 import ./record { Reading }
 
 // In the readings' unit per hour. The true slope is under `low` only as often as the significance
@@ -22,6 +22,11 @@ pub fn estimate(floors: [Reading], significance: Significance) -> Slope? {
     bounds.high <= 0.0
   }
 
+  claim if are_in_order(floors) and result is some(bounds) { bounds.low <= 1e31 }
+  claim if are_in_order(floors) and result is some(bounds) and bounds.low > 0.0 {
+    passes_test(floors, significance)
+  }
+
   slopes = pair_slopes(floors).sorted()
 
   // A rate is ruled out as too low if the pairs that are steeper have a significant lead over the
@@ -31,6 +36,17 @@ pub fn estimate(floors: [Reading], significance: Significance) -> Slope? {
   })
 
   if ruled_out == 0 { return none }
+  prove if are_in_order(floors) and slopes[ruled_out - 1] > 0.0 {
+    passes_test(floors, significance)
+  } by {
+    prove every slope in slopes { -1e31 <= slope <= 1e31 }
+    prove every index in ruled_out..slopes.size { not (slopes[index] < slopes[ruled_out - 1]) }
+    prove every slope in slopes[ruled_out - 1..] { slope > 0.0 }
+    prove slopes.count(slope => slope > 0.0) == rising_pairs(floors)
+    a_positive_tail_is_counted(slopes, ruled_out - 1)
+    pairs.enough_rising_pairs_pass(floors, slopes.size - 2 * (ruled_out - 1), significance)
+  }
+
   Slope {
     low: slopes[ruled_out - 1],
     median: median(slopes),
@@ -51,8 +67,17 @@ fn pair_slopes(floors: [Reading]) -> List<F64> {
     every slope in result { slope <= 0.0 }
   }
 
+  claim if are_in_order(floors) {
+    result.count(slope => slope > 0.0) == rising_pairs(floors)
+      and every slope in result { -1e31 <= slope <= 1e31 }
+  }
+
   var slopes = List<F64>()
   for index, later in floors {
+    invariant if are_in_order(floors) {
+      slopes.count(slope => slope > 0.0) == rising_pairs(floors[..index])
+    }
+
     slopes.append(floors[..index].map(earlier => slope_between(earlier, later)))
   }
 
@@ -61,6 +86,8 @@ fn pair_slopes(floors: [Reading]) -> List<F64> {
 
 fn slope_between(earlier: Reading, later: Reading) -> F64 {
   claim if earlier.at < later.at and earlier.value >= later.value { result <= 0.0 }
+  claim if earlier.at < later.at and earlier.value < later.value { result > 0.0 }
+  claim if earlier.at < later.at { -1e31 <= result <= 1e31 }
 
   rise(earlier.value, later.value) / hours(later.at - earlier.at)
 }
@@ -68,6 +95,7 @@ fn slope_between(earlier: Reading, later: Reading) -> F64 {
 // This subtracts before it converts, so that a small change in a large value isn't rounded away.
 pub fn rise(from: Int, to: Int) -> F64 {
   claim if to <= from { -1e20 <= result <= 0.0 }
+  claim if to > from { 0.5 <= result <= 1e20 }
 
   // The prover only follows a conversion that's exact, as each of these is. Only their sum rounds.
   change = i128(to) - from
@@ -96,4 +124,11 @@ pub spec fn are_in_order(floors: [Reading]) -> Bool {
   every j in 0..floors.size {
     every i in 0..j { floors[i].at < floors[j].at }
   }
+}
+
+proof fn a_positive_tail_is_counted(slopes: [F64], from: Size) {
+  require from <= slopes.size, every slope in slopes[from..] { slope > 0.0 }
+  claim slopes.count(slope => slope > 0.0) >= slopes.size - from
+
+  if from < slopes.size { a_positive_tail_is_counted(slopes[..slopes.size - 1], from) }
 }
