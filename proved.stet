@@ -1,10 +1,11 @@
 // States the harms that must never happen, in terms of readings and floors and without the
 // significance test. This file is only here for its proofs.
 
+import ./leak { last_finished, shows_leak }
 import ./pairs { is_significant, passes_test, rising_pairs }
 import ./record { Grid, MaxBlocks, Width, are_floors_of, block_of, doubled_to_fit, used_blocks }
-import ./risingfloor { Detector, Reading, Significance, Trend }
-import ./slope { are_in_order, never_rise }
+import ./risingfloor { Detector, Reading, Significance, Tolerance, Trend }
+import ./slope { are_in_order, median_slope, never_rise }
 import ./trend { ends_on_highest }
 import ./view { View, are_newest_floors_of, has_widths }
 
@@ -151,6 +152,90 @@ pub proof fn a_verdict_needs_enough_blocks(detector: Detector) {
   )
 }
 
+// The leak's own stretch passes the test, at whatever significance the caller asked for.
+pub proof fn a_projected_leak_passes_the_test(detector: Detector, limit: Int) {
+  require detector.leak_projection(limit) is not none
+  claim detector.current_leak() is some(found) and any view in detector.views() {
+    view.width == found.width
+      and passes_test(last_finished(view, found.blocks), detector.settings.significance)
+  }
+
+  if leak.strongest_stretch(detector.views(), detector.settings.tolerance_per_hour)
+      is some(stretch) {
+    prove every view in detector.views() { are_in_order(view.floors) }
+    prove are_in_order(stretch.floors)
+    prove passes_test(stretch.floors, :one_in_1000)
+    the_strictest_test_is_enough(stretch.floors, detector.settings.significance)
+  }
+}
+
+// What is in use beneath the peaks. If `before` and `after` are equal, there's no step at all.
+pub data Baseline { before: Int, step_at: Moment, after: Int }
+
+// If the readings never go under a baseline with one step, and come back to it in each finished
+// block of the first width, then no peaks at all can make a current leak.
+pub proof fn peaks_and_one_step_are_no_leak(detector: Detector, baseline: Baseline, limit: Int) {
+  spec first = Grid { start: detector.start(), width: detector.settings.block }
+
+  require rest_on(detector.readings(), baseline, first)
+
+  claim detector.current_leak() is none and detector.leak_projection(limit) is none
+
+  prove every index, view in detector.views() {
+    follow(view.finished_floors(), baseline, Grid { ..first, width: view.width })
+  } by {
+    wide = Grid { ..first, width: view.width }
+    wide_blocks_have_troughs(detector.readings(), baseline, first, wide, 1 << index)
+    floors_follow_troughs(view, detector.readings(), baseline, wide)
+  }
+
+  if leak.current_floor(detector.views()) is some(current) {
+    tolerance = detector.settings.tolerance_per_hour
+    prove every view in detector.views() {
+      every size in [16, 24, 32] { not leak.ends_in_leak(view, size, current, tolerance) }
+    } by {
+      one_half_is_flat(
+        view,
+        size,
+        baseline,
+        Grid { ..first, width: view.width },
+        current,
+        tolerance,
+      )
+    }
+  }
+}
+
+spec fn Baseline.under(self, reading: Reading) -> Int {
+  if reading.at < @step_at { @before } else { @after }
+}
+
+spec fn rest_on(readings: [Reading], baseline: Baseline, grid: Grid) -> Bool {
+  (every reading in readings { reading.value >= baseline.under(reading) })
+    and every reading in readings {
+      every later in readings {
+        if block_of(reading, grid) < block_of(later, grid) {
+          has_trough(readings, baseline, grid, reading)
+        }
+      }
+    }
+}
+
+spec fn has_trough(readings: [Reading], baseline: Baseline, grid: Grid, reading: Reading) -> Bool {
+  any trough in readings {
+    block_of(trough, grid) == block_of(reading, grid) and trough.value == baseline.under(trough)
+  }
+}
+
+// The floors are on the baseline, apart from the one whose block has the step.
+spec fn follow(floors: [Reading], baseline: Baseline, grid: Grid) -> Bool {
+  step = block_of(Reading { at: baseline.step_at, value: 0 }, grid)
+  every floor in floors {
+    (if block_of(floor, grid) < step { floor.value == baseline.before })
+      and if block_of(floor, grid) > step { floor.value == baseline.after }
+  }
+}
+
 spec fn blocks_needed(significance: Significance) -> Int {
   match significance {
     :one_in_40 => 5
@@ -196,6 +281,11 @@ proof fn rising_floors_pass(floors: [Reading], significance: Significance) {
   claim passes_test(floors, significance)
 
   every_pair_rises(floors)
+}
+
+proof fn the_strictest_test_is_enough(floors: [Reading], significance: Significance) {
+  require passes_test(floors, :one_in_1000)
+  claim passes_test(floors, significance)
 }
 
 proof fn every_pair_rises(floors: [Reading]) {
@@ -263,5 +353,65 @@ proof fn neither_reaches_further_back(a: [Reading], b: [Reading], readings: [Rea
   if a.size > 0 and b.size == 33 and block_of(a[0], grid) < block_of(b[0], grid) {
     prove every floor in b { a[1..].has(floor) }
     pigeonhole(b, floor => floor, a[1..])
+  }
+}
+
+proof fn wide_blocks_have_troughs(
+  readings: [Reading],
+  baseline: Baseline,
+  grid: Grid,
+  wide: Grid,
+  times: Int,
+) {
+  require wide.start == grid.start, times >= 1, wide.width.micros() == grid.width.micros() * times
+  require every reading in readings { reading.at >= grid.start }
+  require rest_on(readings, baseline, grid)
+  claim rest_on(readings, baseline, wide)
+
+  prove every reading in readings {
+    block_of(reading, wide) == block_of(reading, grid) / times
+  } by {
+    divisions_combine(reading.at.micros() - grid.start.micros(), grid.width.micros(), times)
+  }
+}
+
+proof fn divisions_combine(number: Int, first: Int, second: Int) {
+  require number >= 0, first >= 1, second >= 1
+  claim number / (first * second) == number / first / second
+}
+
+proof fn floors_follow_troughs(view: View, readings: [Reading], baseline: Baseline, grid: Grid) {
+  require are_newest_floors_of(view.floors, readings, grid), rest_on(readings, baseline, grid)
+  claim follow(view.finished_floors(), baseline, grid)
+
+  prove every floor in view.finished_floors() { has_trough(readings, baseline, grid, floor) } by {
+    prove block_of(floor, grid) < block_of(view.floors[view.floors.size - 1], grid)
+  }
+}
+
+proof fn one_half_is_flat(
+  view: View,
+  size: Int,
+  baseline: Baseline,
+  grid: Grid,
+  current: Reading,
+  tolerance: Tolerance,
+) {
+  require 16 <= size <= 32, follow(view.finished_floors(), baseline, grid)
+  require every j in 0..view.floors.size {
+    every i in 0..j {
+      block_of(view.floors[i], grid) < block_of(view.floors[j], grid)
+    }
+  }
+
+  claim not leak.ends_in_leak(view, size, current, tolerance)
+
+  if size < view.floors.size {
+    floors = last_finished(view, size)
+    prove are_in_order(floors)
+    prove never_rise(floors[..size / 2]) or never_rise(floors[size / 2..]) by {
+      cases block_of(floors[size / 2], grid)
+        > block_of(Reading { at: baseline.step_at, value: 0 }, grid)
+    }
   }
 }

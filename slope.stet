@@ -56,6 +56,7 @@ pub fn estimate(floors: [Reading], significance: Significance) -> Slope? {
 
 pub fn median_slope(floors: [Reading]) -> F64 {
   proved require 2 <= floors.size <= 1024
+  claim if never_rise(floors) and are_in_order(floors) { result <= 0.0 }
 
   median(pair_slopes(floors).sorted())
 }
