@@ -6,6 +6,7 @@ import ./pairs { is_significant, passes_test, rising_pairs }
 import ./record { Grid, MaxBlocks, Width, are_floors_of, block_of, doubled_to_fit, used_blocks }
 import ./risingfloor { Detector, Reading, Significance, Tolerance, Trend }
 import ./slope { are_in_order, median_slope, never_rise }
+import ./steepness { each_rises_faster, every_pair_rises_faster, steep_pairs_give_a_steep_slope }
 import ./trend { ends_on_highest }
 import ./view { View, are_newest_floors_of, has_widths }
 
@@ -150,6 +151,23 @@ pub proof fn a_verdict_needs_enough_blocks(detector: Detector) {
     detector.finished_floors().size,
     detector.settings.significance,
   )
+}
+
+// Nothing that came earlier can hide 16 floors that each rise faster than the tolerance.
+pub proof fn a_steep_run_is_a_leak(detector: Detector, limit: Int) {
+  spec narrowest = detector.views()[0]
+  spec tolerance = detector.settings.tolerance_per_hour
+
+  require narrowest.floors.size > 16, each_rises_faster(last_finished(narrowest, 16), tolerance)
+
+  claim detector.current_leak() is not none and detector.leak_projection(limit) is not none
+  claim detector.trend().verdict != :level
+
+  floors = last_finished(narrowest, 16)
+  prove are_in_order(floors)
+  steep_floors_show_a_leak(floors, tolerance)
+  prove leak.ends_in_leak(narrowest, 16, floors[15], tolerance)
+  prove leak.any_leak(detector.views(), tolerance)
 }
 
 // The leak's own stretch passes the test, at whatever significance the caller asked for.
@@ -414,4 +432,19 @@ proof fn one_half_is_flat(
         > block_of(Reading { at: baseline.step_at, value: 0 }, grid)
     }
   }
+}
+
+proof fn steep_floors_show_a_leak(floors: [Reading], tolerance: Tolerance) {
+  require floors.size == 16, are_in_order(floors), each_rises_faster(floors, tolerance)
+  claim shows_leak(floors, floors[15], tolerance)
+
+  every_pair_rises_faster(floors, tolerance)
+  steep_pairs_give_a_steep_slope(floors, tolerance)
+  steep_pairs_give_a_steep_slope(floors[..8], tolerance)
+  steep_pairs_give_a_steep_slope(floors[8..], tolerance)
+  pairs.eight_floors_are_enough(16)
+
+  values = floors.map(floor => floor.value)
+  prove values.sorted() == values
+  prove leak.exceeds_median(floors[15], floors)
 }

@@ -22,6 +22,10 @@ pub fn estimate(floors: [Reading], significance: Significance) -> Slope? {
     bounds.high <= 0.0
   }
 
+  claim if result is some(bounds) {
+    any slope in pair_slopes(floors) { identical(slope, bounds.low) }
+  }
+
   claim if are_in_order(floors) and result is some(bounds) { bounds.low <= 1e31 }
   claim if are_in_order(floors) and result is some(bounds) and bounds.low > 0.0 {
     passes_test(floors, significance)
@@ -61,9 +65,15 @@ pub fn median_slope(floors: [Reading]) -> F64 {
   median(pair_slopes(floors).sorted())
 }
 
-fn pair_slopes(floors: [Reading]) -> List<F64> {
+pub fn pair_slopes(floors: [Reading]) -> List<F64> {
   proved require floors.size <= 1024
   claim 2 * result.size == floors.size * (floors.size - 1)
+  claim every slope in result {
+    any j in 0..floors.size {
+      any i in 0..j { identical(slope, slope_between(floors[i], floors[j])) }
+    }
+  }
+
   claim if never_rise(floors) and are_in_order(floors) {
     every slope in result { slope <= 0.0 }
   }
@@ -85,9 +95,9 @@ fn pair_slopes(floors: [Reading]) -> List<F64> {
   slopes
 }
 
-fn slope_between(earlier: Reading, later: Reading) -> F64 {
+pub fn slope_between(earlier: Reading, later: Reading) -> F64 {
   claim if earlier.at < later.at and earlier.value >= later.value { result <= 0.0 }
-  claim if earlier.at < later.at and earlier.value < later.value { result > 0.0 }
+  claim if earlier.at < later.at and earlier.value < later.value { result >= 1e-10 }
   claim if earlier.at < later.at { -1e31 <= result <= 1e31 }
 
   rise(earlier.value, later.value) / hours(later.at - earlier.at)
