@@ -63,3 +63,40 @@ test "a leak from the least value to the greatest, across the whole calendar, ha
   expect detector.leak_projection(Int.max_value()) is some(:expected(range))
     and end_of_calendar - range.earliest < 1s
 }
+
+// The floor scatters by 20 MB, and then leaks 10 MB an hour, which gives it 70 hours.
+test "a leak after 30 healthy days is found within 15 hours, and its range holds the true time" {
+  var rng = random.new(each(0..20))
+  var detector = Detector.new(dawn, Settings { block: 1h, tolerance_per_hour: 1000.0 })
+  for hour in 0..=790 {
+    detector.add(dawn + hour * 1h, 290_000 + 10_000 * max(hour - 720, 0) + rng.below(20_000))
+    if hour >= 735 { expect detector.current_leak() is not none }
+    if hour == 744 {
+      expect detector.leak_projection(1_000_000) is some(:expected(range))
+        and range.earliest <= dawn + 790h <= range.latest
+    }
+  }
+}
+
+test "a daily cycle looks like a leak, unless the first width spans it" {
+  block = each(15m, 1h, 24h)
+  var detector = Detector.new(dawn, Settings { block, tolerance_per_hour: 10.0 }), alarms = 0
+  for quarter in 0..20 * 96 {
+    detector.add(dawn + quarter * 15m, -250 * (quarter % 96 - 48).abs())
+    if quarter % 4 == 0 and detector.current_leak() is not none { alarms += 1 }
+  }
+
+  expect if block == 24h { alarms == 0 } else { alarms >= 20 }
+}
+
+test "a step between two noisy stretches can be a leak, unless the tolerance covers the noise" {
+  tolerance_per_hour = each(0.0, 1000.0)
+  var detector = Detector.new(dawn, Settings { block: 1h, tolerance_per_hour })
+  var rng = random.new(1), alarmed = false
+  for hour in 0..200 {
+    detector.add(dawn + hour * 1h, rng.below(10_000) + hour / 100 * 100_000)
+    alarmed = alarmed or detector.current_leak() is not none
+  }
+
+  expect alarmed == (tolerance_per_hour == 0.0)
+}
