@@ -1,19 +1,32 @@
-// Watches three made-up servers for two days. One is healthy, one gets busier so that its peaks
-// grow, and one leaks until it's restarted with a fix.
+// Watches four made-up servers. One is healthy, one gets busier so that its peaks grow, one leaks
+// until it's restarted with a fix, and one begins to leak after a healthy month.
 
 import random
-import risingfloor { Detector, Settings }
+import risingfloor { Detector, Projection, Settings, Slope }
 
 const megabyte = 1_000_000
 const limit = 1000 * megabyte
 
 // Each rate is in bytes per minute.
-data Server { name: Text, leak: Int = 0, extra_garbage: Int = 0, fixed_at_minute: Int? = none }
+data Server {
+  name: Text,
+  leak: Int = 0,
+  leaks_from_minute: Int = 0,
+  extra_garbage: Int = 0,
+  fixed_at_minute: Int? = none,
+  report_hours: [Int; 4] = [1, 6, 24, 48],
+}
 
 fn main() {
   watch(Server { name: "healthy" })
   watch(Server { name: "ever busier", extra_garbage: 20_000 })
   watch(Server { name: "leaking 6 MB an hour", leak: 100_000, fixed_at_minute: 24 * 60 + 30 })
+  watch(Server {
+    name: "leaking 9 MB an hour from hour 720",
+    leak: 150_000,
+    leaks_from_minute: 720 * 60,
+    report_hours: [720, 724, 744, 768],
+  })
 }
 
 fn watch(server: Server) {
@@ -22,7 +35,7 @@ fn watch(server: Server) {
   var rng = random.new(2), leak = server.leak, leaked = 0, garbage = 0
 
   Console.print(server.name)
-  for minute in 0..=48 * 60 {
+  for minute in 0..=server.report_hours[3] * 60 {
     now = start + minute * 1m
     if server.fixed_at_minute == minute {
       Console.print("  restarted with a fix")
@@ -31,7 +44,7 @@ fn watch(server: Server) {
       leaked = 0
     }
 
-    leaked += leak
+    if minute >= server.leaks_from_minute { leaked += leak }
     garbage = if minute % 7 == 0 {
       0
     } else {
@@ -40,8 +53,9 @@ fn watch(server: Server) {
 
     detector.add(now, 300 * megabyte + rng.below(20 * megabyte) + leaked + garbage)
 
-    if [1, 6, 24, 48].any(hour => hour * 60 == minute) {
+    if server.report_hours.any(hour => hour * 60 == minute) {
       Console.print("  hour {minute / 60}: {describe(detector, now)}")
+      if describe_leak(detector, now) is some(text) { Console.print("    {text}") }
     }
   }
 }
@@ -49,12 +63,25 @@ fn watch(server: Server) {
 fn describe(detector: Detector, now: Moment) -> Text {
   trend = detector.trend()
   slope = trend.slope else return "{trend.verdict}, with only {trend.blocks} blocks"
-  summary = "{trend.verdict}, {in_megabytes(slope.low)} to {in_megabytes(slope.high)} MB an hour"
+  summary = "{trend.verdict}, {describe_slope(slope)}"
+  "{summary}, {describe_time_left(detector.projection(limit) else return summary, now)}"
+}
 
-  match (detector.projection(limit) else return summary) {
-    :reached => "{summary}, already at 1 GB"
+fn describe_leak(detector: Detector, now: Moment) -> Text? {
+  leak = try detector.current_leak()
+  time_left = describe_time_left(try detector.leak_projection(limit), now)
+  "leaking now, {describe_slope(leak.slope)}, {time_left}"
+}
+
+fn describe_slope(slope: Slope) -> Text {
+  "{in_megabytes(slope.low)} to {in_megabytes(slope.high)} MB an hour"
+}
+
+fn describe_time_left(projection: Projection, now: Moment) -> Text {
+  match projection {
+    :reached => "already at 1 GB"
     :expected(range) => {
-      "{summary}, at 1 GB in {(range.earliest - now) / 1h} to {(range.latest - now) / 1h} hours"
+      "at 1 GB in {(range.earliest - now) / 1h} to {(range.latest - now) / 1h} hours"
     }
   }
 }
