@@ -111,7 +111,6 @@ fn leak_slope(floors: [Reading], current: Reading, tolerance: Tolerance) -> Slop
     median_slope(floors[..half]) > tolerance and median_slope(floors[half..]) > tolerance
   if not halves_climb { return none }
 
-  proof pairs.eight_floors_are_enough(floors.size)
   slope = estimate(floors, :one_in_1000) else panic("sixteen floors are enough")
   if slope.low > tolerance { slope } else { none }
 }

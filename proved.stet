@@ -77,7 +77,6 @@ pub proof fn taller_peaks_change_nothing(detector: Detector, taller: Detector, l
   widths_are_unique(detector.views(), taller.views(), detector.settings.block)
   prove every index, view in detector.views() { taller.views()[index] == view } by {
     grid = Grid { start: detector.start(), width: view.width }
-    prove taller.views()[index].width == view.width
     prove are_newest_floors_of(view.floors, taller.readings(), grid)
     newest_floors_are_unique(view.floors, taller.views()[index].floors, taller.readings(), grid)
   }
@@ -164,10 +163,8 @@ pub proof fn a_steep_run_is_a_leak(detector: Detector, limit: Int) {
   claim detector.trend().verdict != :level
 
   floors = last_finished(narrowest, 16)
-  prove are_in_order(floors)
   steep_floors_show_a_leak(floors, tolerance)
   prove leak.ends_in_leak(narrowest, 16, floors[15], tolerance)
-  prove leak.any_leak(detector.views(), tolerance)
 }
 
 // The leak's own stretch passes the test, at whatever significance the caller asked for.
@@ -180,9 +177,7 @@ pub proof fn a_projected_leak_passes_the_test(detector: Detector, limit: Int) {
 
   if leak.strongest_stretch(detector.views(), detector.settings.tolerance_per_hour)
       is some(stretch) {
-    prove every view in detector.views() { are_in_order(view.floors) }
     prove are_in_order(stretch.floors)
-    prove passes_test(stretch.floors, :one_in_1000)
     the_strictest_test_is_enough(stretch.floors, detector.settings.significance)
   }
 }
@@ -349,9 +344,6 @@ proof fn floors_are_unique(a: [Reading], b: [Reading], readings: [Reading], grid
 proof fn widths_are_unique(a: [View], b: [View], first: Width) {
   require has_widths(a, first), has_widths(b, first)
   claim a.size == b.size and every index, view in a { view.width == b[index].width }
-
-  prove if a.size < b.size { b[a.size].width.micros() > 1 << 60 }
-  prove if b.size < a.size { a[b.size].width.micros() > 1 << 60 }
 }
 
 proof fn newest_floors_are_unique(a: [Reading], b: [Reading], readings: [Reading], grid: Grid) {
@@ -360,7 +352,6 @@ proof fn newest_floors_are_unique(a: [Reading], b: [Reading], readings: [Reading
 
   neither_reaches_further_back(a, b, readings, grid)
   neither_reaches_further_back(b, a, readings, grid)
-  floors_are_unique(a, b, a + b, grid)
 }
 
 // If `a` had a floor that was too old for `b`, it would need room for that and all 33 of b's.
@@ -386,25 +377,12 @@ proof fn wide_blocks_have_troughs(
   require rest_on(readings, baseline, grid)
   claim rest_on(readings, baseline, wide)
 
-  prove every reading in readings {
-    block_of(reading, wide) == block_of(reading, grid) / times
-  } by {
-    divisions_combine(reading.at.micros() - grid.start.micros(), grid.width.micros(), times)
-  }
-}
-
-proof fn divisions_combine(number: Int, first: Int, second: Int) {
-  require number >= 0, first >= 1, second >= 1
-  claim number / (first * second) == number / first / second
+  prove every reading in readings { block_of(reading, wide) == block_of(reading, grid) / times }
 }
 
 proof fn floors_follow_troughs(view: View, readings: [Reading], baseline: Baseline, grid: Grid) {
   require are_newest_floors_of(view.floors, readings, grid), rest_on(readings, baseline, grid)
   claim follow(view.finished_floors(), baseline, grid)
-
-  prove every floor in view.finished_floors() { has_trough(readings, baseline, grid, floor) } by {
-    prove block_of(floor, grid) < block_of(view.floors[view.floors.size - 1], grid)
-  }
 }
 
 proof fn one_half_is_flat(

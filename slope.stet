@@ -43,9 +43,7 @@ pub fn estimate(floors: [Reading], significance: Significance) -> Slope? {
   prove if are_in_order(floors) and slopes[ruled_out - 1] > 0.0 {
     passes_test(floors, significance)
   } by {
-    prove every slope in slopes { -1e31 <= slope <= 1e31 }
-    prove every index in ruled_out..slopes.size { not (slopes[index] < slopes[ruled_out - 1]) }
-    prove every slope in slopes[ruled_out - 1..] { slope > 0.0 }
+    // Each rising pair has a positive slope, and the low bound has enough of those above it.
     prove slopes.count(slope => slope > 0.0) == rising_pairs(floors)
     a_positive_tail_is_counted(slopes, ruled_out - 1)
     pairs.enough_rising_pairs_pass(floors, slopes.size - 2 * (ruled_out - 1), significance)

@@ -67,7 +67,6 @@ proof fn two_rises_join(a: Reading, b: Reading, c: Reading, pace: F64) {
   claim rises_at(a, c, pace * (1.0 - 3e-14))
 
   rises_add_up(a.value, b.value, c.value)
-  hours_add_up(a.at, b.at, c.at)
   ratios_join(
     rise(a.value, b.value),
     rise(b.value, c.value),
@@ -95,32 +94,16 @@ proof fn ratios_join(
   claim up / wait >= pace * (1.0 - 3e-14)
 }
 
-proof fn hours_add_up(a: Moment, b: Moment, c: Moment) {
-  require a < b < c
-  claim hours(c - a) <= (hours(b - a) + hours(c - b)) * (1.0 + 1e-14)
-}
-
 proof fn rises_add_up(a: Int, b: Int, c: Int) {
   require a < b < c
   claim rise(a, c) >= (rise(a, b) + rise(b, c)) * (1.0 - 1e-14)
 
   changes_add_up(b - a, c - b)
-  prove rise(a, b) == converted(b - a)
-  prove rise(b, c) == converted(c - b)
-  prove rise(a, c) == converted(c - a)
 }
 
 proof fn changes_add_up(first: Int, second: Int) {
   require first > 0, second > 0, first + second < 1 << 64
   claim converted(first + second) >= (converted(first) + converted(second)) * (1.0 - 1e-14)
-
-  word = 1 << 32
-  carry = (first % word + second % word) / word
-  prove (first + second) / word == first / word + second / word + carry
-  prove (first + second) % word == first % word + second % word - carry * word
-  prove converted(first + second) >= (converted(first) + converted(second)) * (1.0 - 1e-14) by {
-    cases carry == 0
-  }
 }
 
 // This is how `rise` converts a change.
@@ -137,27 +120,17 @@ pub proof fn steep_pairs_give_a_steep_slope(floors: [Reading], pace: F64) {
   claim median_slope(floors) > pace
   claim if estimate(floors, :one_in_1000) is some(bounds) { bounds.low > pace }
 
-  prove every slope in pair_slopes(floors) { is_faster(slope, pace) }
-
   sorted = pair_slopes(floors).sorted()
-  prove every slope in sorted { is_faster(slope, pace) }
   a_mean_is_faster(sorted[(sorted.size - 1) / 2], sorted[sorted.size / 2], pace)
-  if estimate(floors, :one_in_1000) is some(bounds) {
-    prove is_faster(bounds.low, pace)
-    faster_is_above(bounds.low, pace)
-  }
+  if estimate(floors, :one_in_1000) is some(bounds) { faster_is_above(bounds.low, pace) }
 }
 
 proof fn faster_is_above(per_hour: F64, pace: F64) {
   require pace >= 0.0, is_faster(per_hour, pace)
   claim per_hour > pace
-
-  prove pace <= 1e32
 }
 
 proof fn a_mean_is_faster(a: F64, b: F64, pace: F64) {
   require pace >= 0.0, is_faster(a, pace), is_faster(b, pace)
   claim (a + b) / 2.0 > pace
-
-  prove pace <= 1e32
 }
