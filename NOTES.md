@@ -44,7 +44,7 @@ There are none.
 - Beside the whole record there are twelve views, with blocks of 1, 2, 4, … 2,048 times the first width. A width that's longer than the whole calendar has no view.
 - A view holds the floors of its newest 33 blocks that have a reading, whatever `max_blocks` is, and never judges the newest. The current floor is the narrowest view's newest finished floor.
 - A stretch is the last 16, 24 or 32 finished floors of one view. Its slope is always bounded at 1 in 1,000.
-- A stretch shows a leak when its slope's low bound and the median slope of each of its halves are above the tolerance, and the current floor is above the median of its values.
+- A stretch shows a leak when its slope's low bound and the median slope of each of its halves are above the tolerance, and the current floor is above the median of its values. Slopes are compared with the tolerance just as they're reported, so a pace that's within rounding of it can go either way.
 - The current leak is the stretch with the highest low bound, of those that show one. A bound within a trillionth of the highest is tied with it. A tie goes to the stretch whose first floor is earliest, and then to the narrower.
 - Its projection is given exactly when there's a current leak, and is `:reached` exactly when the current floor is at the limit or over it. Otherwise the times come from the stretch's floors, and any before the current floor's becomes that time.
 - Adding a reading in order takes under a microsecond.

@@ -1,5 +1,5 @@
 # risingfloor
-A Stet package that detects a leak beneath sawtooth readings. Memory use rises and falls with every cleanup, so a leak shows only in the troughs. The detector keeps the lowest reading in each block of time, tests those floors for a steady climb, and projects when they'll reach a limit. It uses no clock, files or network, and keeps at most 64 floors by default, however long it runs.
+A Stet package that detects a leak beneath sawtooth readings. Memory use rises and falls with every cleanup, so a leak shows only in the troughs. The detector keeps the lowest reading in each block of time, tests those floors for a steady climb, and projects when they'll reach a limit. It can also say whether a service that has long been healthy is leaking now. It uses no clock, files or network, and however long it runs, it keeps at most 64 floors by default for the whole record, and 396 for its views of the recent past.
 
 Add it to your project with `stet add PATH/TO/THIS/FOLDER local/risingfloor`.
 
@@ -12,20 +12,25 @@ fn main() {
   // A block has to be longer than the time between two cleanups. These readings are in kilobytes.
   var detector = Detector.new(start, Settings { block: 15m, tolerance_per_hour: 100.0 })
 
-  // A real program would call `detector.add(Clock.now(), used)` from time to time.
-  for minute in 0..600 {
-    detector.add(start + minute * 1m, 200_000 + 50 * minute + 30_000 * (minute % 7))
+  // A real program would call `detector.add(Clock.now(), used)` from time to time. This one is
+  // healthy for 30 days, and then leaks for six hours.
+  for minute in 0..30 * 24 * 60 + 360 {
+    leaked = 50 * max(minute - 30 * 24 * 60, 0)
+    detector.add(start + minute * 1m, 200_000 + leaked + 30_000 * (minute % 7))
   }
 
-  Console.print("{detector.trend().verdict}")
-  match (detector.projection(500_000) else return) {
+  leak = detector.current_leak() else return
+  Console.print("leaking {leak.slope.median.round()} KB an hour")
+  match (detector.leak_projection(500_000) else return) {
     :reached => Console.print("the floor is already at the limit")
     :expected(range) => Console.print("at the limit from {range.earliest} to {range.latest}")
   }
 }
 ```
 
-That prints `climbing`, and a range on January 5, 2027, whose ends are equal because this floor has no scatter. demo/main.stet watches three noisier servers.
+That prints `leaking 3000 KB an hour`, and a range on February 4, 2027, whose ends are equal because this floor has no scatter. demo/main.stet watches four noisier servers, and one of them has a late leak.
+
+To watch a long-running service, keep one detector and ask for `current_leak`, as above. `trend` and `projection` judge the whole record, which suits a soak test or a very slow leak.
 
 ## Calls
 | Call | What it does |
@@ -33,26 +38,53 @@ That prints `climbing`, and a range on January 5, 2027, whose ends are equal bec
 | `Detector.new(start, settings)` | Begins a record. |
 | `add(at, value)` | Takes an Int in any unit. Readings may be late or uneven. It fails with `BeforeStart` for one that's older than the record. |
 | `restart(at)` | Forgets everything, and begins a new record at `at`. |
-| `trend()` | Returns the `verdict`, how many `blocks` were judged, their rising, falling and tied `pairs`, and the `slope` per hour, as `low`, `median` and `high`. |
+| `current_leak()` | Returns none unless a stretch of recent floors shows a leak. Otherwise it has that stretch's `width` of block, its count of floors as `blocks`, its `first_floor_at` and its `slope`. |
+| `leak_projection(limit)` | Returns none unless there's a current leak. Otherwise it's like `projection`, but from that stretch. |
+| `trend()` | Returns the whole record's `verdict`, how many `blocks` were judged, their rising, falling and tied `pairs`, and the `slope` per hour, as `low`, `median` and `high`. |
 | `projection(limit)` | Returns none unless the verdict is climbing. Otherwise it's `:reached`, or `:expected` with the `earliest`, `likely` and `latest` times. |
-| `floors()`, `finished_floors()`, `block_width()`, `start()` | Show what's stored. |
+| `floors()`, `finished_floors()`, `block_width()`, `start()` | Show what's stored of the whole record. |
+| `views()` | Lists the views, narrowest first. Each has its `width`, `floors` and `finished_floors()`. |
 
 | Setting | Default | What it means |
 |-|-|-|
 | `block` | | The width of a block at first, above zero. |
-| `tolerance_per_hour` | | The fastest climb that you could ignore, zero or more. It only separates level from undecided. |
-| `significance` | `:one_in_1000` | How often one test may find a climb by chance. That needs 8 finished blocks, `:one_in_100` needs 6, and `:one_in_40` needs 5. |
-| `max_blocks` | 64 | From 16 to 1,024. When more are needed, neighbors are joined and the width doubles. |
+| `tolerance_per_hour` | | The fastest climb that you could ignore, zero or more. A current leak has to be faster, and it separates level from undecided. |
+| `significance` | `:one_in_1000` | How often one test may find a climb by chance. That needs 8 finished blocks, `:one_in_100` needs 6, and `:one_in_40` needs 5. It doesn't apply to the current leak. |
+| `max_blocks` | 64 | From 16 to 1,024. When more are needed, neighbors are joined and the width doubles. It doesn't apply to the views. |
 
 A setting that's out of range is a panic where you build it. Check one from outside with `Width.of`, `Tolerance.of` or `MaxBlocks.of`.
 
-Adding a reading in order takes about 10 ns. A trend or a projection takes about 0.1 ms with 64 blocks, and 20 ms with 1,024.
+Adding a reading in order takes 0.1 to 0.3 µs. A trend or a projection takes about 0.1 ms with 64 blocks, and 20 ms with 1,024. The current leak or its projection takes about 0.02 ms for a healthy service, and 0.4 ms if every view shows a leak. A trend that would be level takes that much more.
+
+## The current leak
+Beside the whole record, a detector keeps twelve *views*, whose blocks are 1, 2, 4, … 2,048 times as wide as `block`. A width that's longer than the calendar has no view. Each holds the floors of its newest 33 blocks that have a reading, and the newest of those is never judged. The *current floor* is the narrowest view's newest finished floor.
+
+A *stretch* is the last 16, 24 or 32 finished floors of one view. It shows a leak when all of these hold:
+- Its slope's low bound, at `:one_in_1000`, is above the tolerance.
+- Its older half and its newer half each have a median slope above the tolerance.
+- The current floor is above the median of its values.
+
+The current leak is the one with the highest low bound. Bounds that differ only by rounding are tied, and a tie goes to the stretch that begins earliest, and then to the narrower. Its projection is `:reached` when the current floor is at the limit. Otherwise the times come from the stretch's floors, and none is before the current floor's.
+
+A clean leak after a flat past is found in 12 blocks. If it stops and the memory isn't given back, the wider views go on reporting it for about as long again as it ran.
+
+**Set a tolerance above zero.** Up to 36 stretches are tried at each look, and each is a chance of a false alarm. test/false_leaks.stet watches 500 healthy months in blocks of an hour, and asks after every block. Each floor is drawn at random from a band 10,000 tall.
+
+| Tolerance per hour | Months with a false alarm | Looks with one, of 360,000 |
+|-|-|-|
+| 0 | 338, or 2 in 3 | 1,982, or about 1 in 180 |
+| 100, a hundredth of the band per block | 14, or about 1 in 35 | 18 |
+| 500, a twentieth of the band per block | 0 | 0 |
+
+So a twentieth of the floors' scatter per block is a sensible tolerance. Floors that wander, and don't just scatter, will raise more alarms than these. So will one step between two noisy stretches, which can pass for a leak until the tolerance is about a tenth of the scatter per block.
+
+**A daily cycle looks like a leak unless `block` spans it.** If the floor rises with each day's load, a narrow view sees a real climb every morning. A `block` of 24 hours stops that, but then a leak takes about 12 days to find.
 
 ## Verdicts
 The newest block is never judged, since its trough may be yet to come. The other floors get the one-sided Mann-Kendall test, with a tied pair counted against a climb, and the slope is the median of all their pairs' slopes (Theil-Sen).
 
 - **Climbing:** the floors pass the test.
-- **Level:** they don't, the slope's high bound is within the tolerance, the newest of them isn't a new high, and no stretch that ends with it passes the test by itself, at `:one_in_1000`. A falling floor is level too.
+- **Level:** they don't, the slope's high bound is within the tolerance, the newest of them isn't a new high, no run of floors that ends with it passes the test by itself, at `:one_in_1000`, and there's no current leak. A falling floor is level too.
 - **Undecided:** anything else, including too few blocks.
 
 ## Getting a true answer
@@ -61,25 +93,31 @@ The newest block is never judged, since its trough may be yet to come. The other
 - **Start after warm-up,** since a cache that's filling is a real climb. Make `block` span any daily cycle in the floor for the same reason.
 - **Each look is another chance of a false alarm.** Asked after every block of a record that grew to 4,096 first widths, about 1 healthy detector in 20 said climbing at some point with the default significance. It was 1 in 3 with `:one_in_100`.
 - **Undecided isn't an alarm.** With 64 blocks, about 3 looks in 100 at a healthy, noisy floor see what may be the start of a climb, and are undecided at any tolerance.
-- **The whole record votes.** A leak that begins late in a long record takes a good part of that record's age to be called climbing. It isn't seen at all for up to two blocks, which is weeks in a record that's a year old. To see recent changes sooner, run a second detector and restart it from time to time.
-- **Plan by `earliest`.** `likely` follows the whole record, so it's far too late for a leak that began or sped up partway. The range widens to cover a new pace once eight or more finished floors show it through their scatter, and until then it can miss too. If they show that the climb has slowed and may have stopped, `latest` is `end_of_calendar`.
+- **The whole record votes.** A leak that begins late in a long record takes a good part of that record's age to be called climbing. It isn't seen at all for up to two blocks, which is weeks in a record that's a year old. And a climb that has ended goes on being called climbing. To know what's happening now, ask for `current_leak`.
+- **Plan by `earliest`.** `likely` follows all the floors of the whole record, or of the leak's stretch, so it's too late for a leak that began or sped up partway through them. The range widens to cover a new pace once eight or more finished floors show it through their scatter, and until then it can miss too. If they show that the climb has slowed and may have stopped, `latest` is `end_of_calendar`.
 - **The projection is of the floor,** and assumes a straight line. The peaks reach the limit sooner, so leave room for them.
 
 ## What's proved
-- Each stored floor is exactly the lowest accepted reading in its block, through any number of joins. Each block with a reading has one floor, and there are never more than `max_blocks`.
+- Each floor of the whole record is exactly the lowest accepted reading in its block, through any number of joins. Each block with a reading has one floor, and there are never more than `max_blocks`.
 - The width is `block`, doubled just often enough for the readings to fit in `max_blocks` blocks. Joining always leaves more than half that many floors, which is enough for a verdict.
+- The views have the widths given above. Each holds exactly the lowest accepted readings of its newest 33 blocks that have any, and no more.
 - A reading is refused exactly when it's from before the record began, and then nothing changes. After a restart, the detector is the same as a new one.
-- Raising any readings other than the floors changes nothing: not the floors, the trend or a projection. Nor does the order in which readings arrive, or giving one twice.
+- Raising readings that are floors neither of the whole record nor of a view changes no answer. Nor does the order in which readings arrive, or giving one twice. If only the whole record's floors are left alone, so are its projection and its trend, except that a current leak may come or go, and move the verdict between level and undecided.
 - If the readings never go under some baseline and come back to it in each finished block, no peaks can make the verdict climbing. Nor can floors that never rise. Nothing is promised about peaks in a finished block whose readings missed the trough.
-- The verdict is climbing, and a projection is given, exactly when the finished floors pass the test.
+- The verdict is climbing, and `projection` gives an answer, exactly when the finished floors pass the test.
 - A trend's `blocks` and `pairs` are exactly those of the finished floors. It has a `slope` exactly when there are the 5, 6 or 8 blocks that the significance needs, and until then it's undecided.
-- The verdict is level exactly as Verdicts says, given the slope's high bound. That bound's value is only tested, but enough finished floors that never rise are always called level.
+- The verdict is level exactly as Verdicts says, given the slope's high bound. That bound's value is only tested, but enough finished floors that never rise are always called level, unless there's a current leak.
 - If there are eight or more finished floors and each is above the one before, the verdict is climbing. Finished floors that end on a new high, or with eight that keep rising, are never called level, whatever came before.
-- A projection is `:reached` exactly when the newest finished floor is at the limit or over it. Otherwise its three times are in order, and none is before that floor.
+- `projection` is `:reached` exactly when the newest finished floor is at the limit or over it. Otherwise its three times are in order, and none is before that floor. The same holds of `leak_projection` and the current floor.
+- There's a current leak exactly when some stretch meets the three conditions, and it's the stretch that the rules choose, given the slopes. The slopes' values are only tested.
+- `leak_projection` gives an answer exactly when there's a current leak, and that leak's stretch always passes the significance test.
+- If the narrowest view's last 16 finished floors each rise from the one before faster than the tolerance, there's a current leak, whatever came before. That goes by each rise's slope as it's worked out, which has to beat the tolerance by more than a trillionth of it.
+- If the readings never go under a baseline that's flat or takes one step, and come back to it in each finished block of the first width, no peaks can make a current leak.
 - Nothing in the package panics. That no call has a precondition for you to meet is only tested.
 
 ## What's only tested
-- The slope and its bounds, and the projected times themselves, which are worked out in floats. tests/model.tests compares them with a model in exact fractions, on drawn records of up to 32 floors at uneven times. Slopes have to agree to 14 digits of their bounds, and times to a microsecond plus a trillionth of the time since the first floor.
-- That the range holds the true time when the last eight finished floors are in a straight line, after any past, and nearly always when they scatter by less than they rise. See tests/true_time.tests.
+- The slope and its bounds, and the projected times themselves, which are worked out in floats. tests/model.tests compares them with a model in exact fractions, on drawn records of up to 32 floors at uneven times. Slopes have to agree to 14 digits of their bounds, and times to a microsecond plus a trillionth of the time since the first floor. It does the same for the current leak and its projection.
+- That the range holds the true time when the last eight finished floors are in a straight line, after any past, and nearly always when they scatter by less than they rise. For the current leak, the first of those is tested, of its stretch's last eight. See tests/true_time.tests.
+- The rates of false alarms, and how soon a leak is found or let go.
 - That a leak which begins late in a record is called climbing in the end. For its first ten blocks or so, it can be called level whenever the newest finished floor isn't a new high: under an older high, after a dip, or between the steps of a staircase. Heavy scatter or long steps make that last longer.
 - That the test's threshold gives the chance that it names. It's compared with the exact chance for up to 64 blocks, which assumes floors that scatter independently.

@@ -165,3 +165,11 @@ test "a verdict that would be level is undecided while there's a current leak" {
   detector.add(at_hour(10_015) + 30m, 900)
   expect detector.trend() == before
 }
+
+test "a late leak that has stopped is reported for about as long again as it ran" {
+  hours = each(20, 100, 1000)
+  stopped = 1000 + hours
+  expect watch(stopped + hours / 2, hour => 100 * (hour - 1000).clamp(0, hours)).current_leak()
+    is not none
+  expect watch(stopped + hours, hour => 100 * (hour - 1000).clamp(0, hours)).current_leak() is none
+}
