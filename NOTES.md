@@ -1,7 +1,8 @@
 # Notes
 
 ## Open questions
-There are none.
+1. **Should a dismissal be able to silence rule 10?** The ticket passes over every stretch that begins before the dismissal, but rule 10 promises a leak whenever the narrowest view's last 16 finished floors each rise faster than the tolerance. The ticket doesn't name that rule, so it's kept: those 16 floors are reported even if they're dismissed. So a steady leak that's mended and dismissed at once is reported for a block or two more, and a dismissal that's dated ahead doesn't hide a cache that fills steadily.
+2. **Does "that leak stays as it was" (rule 15) cover moving a dismissal back?** It can't, if giving the record's start is to undo a mistake: a stronger stretch that was dismissed has to come back, even though the leak that was being reported begins after the new time. So undoing wins, and rule 15 leaves that case out.
 
 ## Rules that must always hold
 1. Each stored floor is exactly the lowest reading in its block, however often blocks have been joined, and no block with a reading lacks a floor in the whole record.
@@ -13,9 +14,12 @@ There are none.
 7. The detector doesn't leak: it keeps a fixed number of floors however long it runs.
 8. The whole record's blocks are joined no further than needed, and joining never leaves too few for a verdict.
 9. If the last eight finished floors are in a straight line, a projected range holds the time when that line meets the limit, whatever came before. For the current leak, those are the last eight of its stretch, and a time before the current floor's counts as that time.
-10. If the narrowest view's last 16 finished floors each rise from the one before faster than the tolerance, I'm told of a leak, whatever came before and however old the record is.
+10. If the narrowest view's last 16 finished floors each rise from the one before faster than the tolerance, I'm told of a leak, whatever came before, however old the record is and whatever I've dismissed.
 11. Neither taller peaks alone nor one step between two flat stretches ever gets me a current leak.
 12. Every view's floors are exactly the lowest readings of their blocks, in any order of arrival.
+13. Dismissing changes no floor, and changes neither the whole record's slope, its projection, nor whether it's climbing.
+14. A dismissal never gets me a current leak where there would be none without it.
+15. If the current leak's stretch begins at or after the time that I give, that leak and its projection stay as they were, unless I'm moving a dismissal back to an earlier time.
 
 ## Other rules
 ### Readings and blocks
@@ -45,6 +49,11 @@ There are none.
 - A view holds the floors of its newest 33 blocks that have a reading, whatever `max_blocks` is, and never judges the newest. The current floor is the narrowest view's newest finished floor.
 - A stretch is the last 16, 24 or 32 finished floors of one view. Its slope is always bounded at 1 in 1,000.
 - A stretch shows a leak when its slope's low bound and the median slope of each of its halves are above the tolerance, and the current floor is above the median of its values. Slopes are compared with the tolerance just as they're reported, so a pace that's within rounding of it can go either way.
-- The current leak is the stretch with the highest low bound, of those that show one. A bound within a trillionth of the highest is tied with it. A tie goes to the stretch whose first floor is earliest, and then to the narrower.
+- The current leak is the stretch with the highest low bound, of those that show one and aren't passed over. A bound within a trillionth of the highest is tied with it. A tie goes to the stretch whose first floor is earliest, and then to the narrower.
 - Its projection is given exactly when there's a current leak, and is `:reached` exactly when the current floor is at the limit or over it. Otherwise the times come from the stretch's floors, and any before the current floor's becomes that time.
 - Adding a reading in order takes under a microsecond.
+
+### Dismissing
+- A stretch whose first floor is earlier than the dismissal's time is passed over, and one whose first floor is exactly at that time still counts. The leak's projection follows, and so does the choice between level and undecided.
+- For rule 10, the narrowest view's last 16 finished floors aren't passed over while each rises from the one before faster than the tolerance.
+- Any time is accepted, and replaces the one before, even if it's earlier. Giving the record's start undoes a dismissal, though that time is then the one in force. A restart forgets it.
