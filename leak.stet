@@ -41,38 +41,47 @@ pub fn current_floor(views: [View]) -> Reading? {
   (try views.first()).finished_floors().last()
 }
 
-// Of the stretches that show a leak, returns the one with the highest low bound.
-pub fn strongest_stretch(views: [View], tolerance: Tolerance) -> Stretch? {
+// Of the stretches that show a leak, returns the one with the highest low bound. Any that begins
+// before `cutoff` is passed over.
+pub fn strongest_stretch(views: [View], tolerance: Tolerance, cutoff: Moment?) -> Stretch? {
   proved require every view in views { are_in_order(view.floors) }
-  claim (result is not none) == any_leak(views, tolerance)
-  claim if result is some(chosen) { is_strongest(chosen, views, tolerance) }
+  claim (result is not none) == any_leak(views, tolerance, cutoff)
+  claim if result is some(chosen) { is_strongest(chosen, views, tolerance, cutoff) }
 
-  leaking = leaking_stretches(views, try current_floor(views), tolerance)
+  leaking = leaking_stretches(views, try current_floor(views), tolerance, cutoff)
   prove every stretch in leaking { 0.0 < stretch.slope.low <= 1e31 }
-  prove any_leak(views, tolerance) == (leaking.size > 0)
+  prove any_leak(views, tolerance, cutoff) == (leaking.size > 0)
   prove every other: Stretch {
-    if is_leaking(other, views, tolerance) {
+    if is_leaking(other, views, tolerance, cutoff) {
       any stretch in leaking { identical(stretch, other) }
     }
   }
 
   highest = try leaking.max_by(stretch => stretch.slope.low)
   prove every stretch in leaking { stretch.slope.low <= highest.slope.low }
-  prove is_highest(highest, views, tolerance)
+  prove is_highest(highest, views, tolerance, cutoff)
   prove is_tied(highest, highest)
   tied = leaking.filter(stretch => stretch.slope.low >= highest.slope.low * (1.0 - rounding))
   winner = try tied.min_by(stretch => (stretch.floors[0].at, stretch.width))
-  prove wins_tie(winner, highest, views, tolerance)
+  prove wins_tie(winner, highest, views, tolerance, cutoff)
   winner
 }
 
-fn leaking_stretches(views: [View], current: Reading, tolerance: Tolerance) -> List<Stretch> {
+fn leaking_stretches(
+  views: [View],
+  current: Reading,
+  tolerance: Tolerance,
+  cutoff: Moment?,
+) -> List<Stretch> {
   proved require every view in views { are_in_order(view.floors) }
   proved require current_floor(views) == current
-  claim every stretch in result { is_leaking(stretch, views, tolerance) }
+  claim every stretch in result { is_leaking(stretch, views, tolerance, cutoff) }
   claim every view in views {
     every size in stretch_sizes {
-      if ends_in_leak(view, size, current, tolerance) { is_listed(view, size, result) }
+      if ends_in_leak(view, size, current, tolerance)
+          and counts(last_finished(view, size), cutoff) {
+        is_listed(view, size, result)
+      }
     }
   }
 
@@ -82,6 +91,7 @@ fn leaking_stretches(views: [View], current: Reading, tolerance: Tolerance) -> L
     for size in stretch_sizes {
       if size > finished.size { break }
       floors = finished.last_items(size)
+      if cutoff is some(at) and floors[0].at < at { continue }
       slope = leak_slope(floors, current, tolerance) else continue
       leaking.push(Stretch { width: view.width, floors, slope })
     }
@@ -124,9 +134,11 @@ fn is_above_median(current: Reading, floors: [Reading]) -> Bool {
   2 * i128(current.value) > i128(values[(values.size - 1) / 2]) + values[values.size / 2]
 }
 
-pub spec fn any_leak(views: [View], tolerance: Tolerance) -> Bool {
+pub spec fn any_leak(views: [View], tolerance: Tolerance, cutoff: Moment?) -> Bool {
   current_floor(views) is some(current) and any view in views {
-    any size in [16, 24, 32] { ends_in_leak(view, size, current, tolerance) }
+    any size in [16, 24, 32] {
+      ends_in_leak(view, size, current, tolerance) and counts(last_finished(view, size), cutoff)
+    }
   }
 }
 
@@ -142,39 +154,61 @@ pub spec fn last_finished(view: View, size: Int) -> [Reading] {
   }
 }
 
+// The floors aren't passed over, since they begin at or after the cutoff.
+pub spec fn counts(floors: [Reading], cutoff: Moment?) -> Bool {
+  floors.size > 0 and if cutoff is some(at) { floors[0].at >= at }
+}
+
 spec fn is_listed(view: View, size: Int, stretches: [Stretch]) -> Bool {
   any stretch in stretches {
     stretch.width == view.width and stretch.floors == last_finished(view, size)
   }
 }
 
-// It's a stretch of one of the views, with its own slope, and it shows a leak.
-pub spec fn is_leaking(stretch: Stretch, views: [View], tolerance: Tolerance) -> Bool {
+// It's a stretch of one of the views, with its own slope, and it counts and shows a leak.
+pub spec fn is_leaking(
+  stretch: Stretch,
+  views: [View],
+  tolerance: Tolerance,
+  cutoff: Moment?,
+) -> Bool {
   [16, 24, 32].has(stretch.floors.size)
     and (any view in views {
       stretch.width == view.width and stretch.floors == last_finished(view, stretch.floors.size)
     })
+    and counts(stretch.floors, cutoff)
     and identical(estimate(stretch.floors, :one_in_1000), some(stretch.slope))
     and current_floor(views) is some(current)
     and shows_leak(stretch.floors, current, tolerance)
 }
 
-pub spec fn is_strongest(chosen: Stretch, views: [View], tolerance: Tolerance) -> Bool {
-  is_leaking(chosen, views, tolerance) and any top: Stretch {
-    is_highest(top, views, tolerance) and wins_tie(chosen, top, views, tolerance)
+pub spec fn is_strongest(
+  chosen: Stretch,
+  views: [View],
+  tolerance: Tolerance,
+  cutoff: Moment?,
+) -> Bool {
+  is_leaking(chosen, views, tolerance, cutoff) and any top: Stretch {
+    is_highest(top, views, tolerance, cutoff) and wins_tie(chosen, top, views, tolerance, cutoff)
   }
 }
 
-spec fn is_highest(top: Stretch, views: [View], tolerance: Tolerance) -> Bool {
-  is_leaking(top, views, tolerance) and every other: Stretch {
-    if is_leaking(other, views, tolerance) { other.slope.low <= top.slope.low }
+spec fn is_highest(top: Stretch, views: [View], tolerance: Tolerance, cutoff: Moment?) -> Bool {
+  is_leaking(top, views, tolerance, cutoff) and every other: Stretch {
+    if is_leaking(other, views, tolerance, cutoff) { other.slope.low <= top.slope.low }
   }
 }
 
 // Of the leaking stretches that are tied with `top`, it begins earliest, and then is the narrowest.
-spec fn wins_tie(chosen: Stretch, top: Stretch, views: [View], tolerance: Tolerance) -> Bool {
+spec fn wins_tie(
+  chosen: Stretch,
+  top: Stretch,
+  views: [View],
+  tolerance: Tolerance,
+  cutoff: Moment?,
+) -> Bool {
   is_tied(chosen, top) and every other: Stretch {
-    if is_leaking(other, views, tolerance) and is_tied(other, top) {
+    if is_leaking(other, views, tolerance, cutoff) and is_tied(other, top) {
       chosen.floors[0].at < other.floors[0].at
         or (chosen.floors[0].at == other.floors[0].at and chosen.width <= other.width)
     }

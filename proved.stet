@@ -61,6 +61,7 @@ pub proof fn taller_peaks_leave_the_whole_record(detector: Detector, taller: Det
 // Raising readings that are floors neither of the whole record nor of a view changes no answer.
 pub proof fn taller_peaks_change_nothing(detector: Detector, taller: Detector, limit: Int) {
   require began_alike(detector, taller), are_raised(taller.readings(), detector.readings())
+  require taller.dismissed_before() == detector.dismissed_before()
   require every floor in detector.floors() { taller.readings().has(floor) }
   require every view in detector.views() {
     every floor in view.floors { taller.readings().has(floor) }
@@ -83,7 +84,7 @@ pub proof fn taller_peaks_change_nothing(detector: Detector, taller: Detector, l
 }
 
 pub proof fn order_and_repeats_change_nothing(a: Detector, b: Detector, limit: Int) {
-  require began_alike(a, b)
+  require began_alike(a, b), a.dismissed_before() == b.dismissed_before()
   require every reading in a.readings() { b.readings().has(reading) }
   require every reading in b.readings() { a.readings().has(reading) }
   claim a.floors() == b.floors() and a.block_width() == b.block_width()
@@ -175,8 +176,11 @@ pub proof fn a_projected_leak_passes_the_test(detector: Detector, limit: Int) {
       and passes_test(last_finished(view, found.blocks), detector.settings.significance)
   }
 
-  if leak.strongest_stretch(detector.views(), detector.settings.tolerance_per_hour)
-      is some(stretch) {
+  if leak.strongest_stretch(
+    detector.views(),
+    detector.settings.tolerance_per_hour,
+    detector.dismissed_before(),
+  ) is some(stretch) {
     prove are_in_order(stretch.floors)
     the_strictest_test_is_enough(stretch.floors, detector.settings.significance)
   }

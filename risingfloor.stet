@@ -47,7 +47,12 @@ pub data Settings {
   max_blocks: MaxBlocks = 64,
 }
 
-pub type Detector { pub readonly settings: Settings, record: Record, recent: List<View> }
+pub type Detector {
+  pub readonly settings: Settings,
+  record: Record,
+  recent: List<View>,
+  dismissal: Moment? = none,
+}
   claim @record.max_blocks == @settings.max_blocks
   claim @record.first_grid == Grid { start: @record.grid.start, width: @settings.block }
   claim view.are_views_of(@recent, @record.readings, @record.first_grid)
@@ -56,7 +61,7 @@ pub type Detector { pub readonly settings: Settings, record: Record, recent: Lis
 pub fn Detector.new(start: Moment, settings: Settings) -> Detector {
   claim result.settings == settings and result.start() == start
   claim result.readings().is_empty() and result.floors().is_empty()
-  claim result.block_width() == settings.block
+  claim result.block_width() == settings.block and result.dismissed_before() is none
 
   grid = Grid { start, width: settings.block }
   Detector {
@@ -76,6 +81,7 @@ pub fn Detector.add(edit self, at: Moment, value: Int) fails BeforeStart {
 
   claim if fails { identical(self, old self) }
   claim @start() == (old self).start() and @settings == old @settings
+  claim @dismissed_before() == (old self).dismissed_before()
   claim if (old self).floors().size < @settings.max_blocks {
     @block_width() == (old self).block_width()
   }
@@ -87,13 +93,24 @@ pub fn Detector.add(edit self, at: Moment, value: Int) fails BeforeStart {
   view.add_to_views(edit @recent, reading, first_grid, earlier)
 }
 
-// Declares that the watched program restarted at `at`. This forgets every reading so far, and
-// begins a new record with the same settings.
+// Declares that the watched program restarted at `at`. This forgets every reading so far and any
+// dismissal, and begins a new record with the same settings.
 pub fn Detector.restart(edit self, at: Moment) {
   claim identical(self, Detector.new(at, old @settings))
 
   self = Detector.new(at, @settings)
 }
+
+// Dismisses the climb before `at`, so that a stretch which begins earlier is no longer a current
+// leak. Any time is accepted, and replaces the one before, so the record's start undoes a mistake.
+pub fn Detector.dismiss_before(edit self, at: Moment) {
+  claim identical(self, Detector { ..old self, dismissal: at })
+
+  @dismissal = at
+}
+
+// The time that `dismiss_before` was last given, or none if this record has had no dismissal.
+pub fn Detector.dismissed_before(self) -> Moment? { @dismissal }
 
 // Tests the floors of the finished blocks for a steady climb. They aren't called level while
 // there's a current leak.
@@ -138,14 +155,15 @@ pub fn Detector.projection(self, limit: Int) -> Projection? {
 // trend, it isn't outvoted by a long healthy past, or kept up by a climb that has ended.
 pub fn Detector.current_leak(self) -> Leak? {
   spec tolerance = @settings.tolerance_per_hour
-  claim (result is not none) == leak.any_leak(@views(), tolerance)
+  claim (result is not none) == leak.any_leak(@views(), tolerance, @dismissed_before())
   claim if result is some(found) {
     any stretch: leak.Stretch {
-      leak.is_strongest(stretch, @views(), tolerance) and identical(found, stretch.summary())
+      leak.is_strongest(stretch, @views(), tolerance, @dismissed_before())
+        and identical(found, stretch.summary())
     }
   }
 
-  (try leak.strongest_stretch(@recent, @settings.tolerance_per_hour)).summary()
+  (try leak.strongest_stretch(@recent, @settings.tolerance_per_hour, @dismissal)).summary()
 }
 
 // Projects when the current leak will take the floor to `limit`, or returns none if there's no
@@ -162,7 +180,7 @@ pub fn Detector.leak_projection(self, limit: Int) -> Projection? {
       and current.at <= range.earliest <= range.likely <= range.latest
   }
 
-  stretch = try leak.strongest_stretch(@recent, @settings.tolerance_per_hour)
+  stretch = try leak.strongest_stretch(@recent, @settings.tolerance_per_hour, @dismissal)
   current = leak.current_floor(@recent) else panic("a leak has a current floor")
   projection.project_from(current, stretch.floors, stretch.slope, limit)
 }

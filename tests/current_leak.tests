@@ -173,3 +173,85 @@ test "a late leak that has stopped is reported for about as long again as it ran
     is not none
   expect watch(stopped + hours, hour => 100 * (hour - 1000).clamp(0, hours)).current_leak() is none
 }
+
+fn mended_leak(hour: Int) -> Int { min(late_leak(hour), 5000) }
+
+// The leak ran from hour 10,000 to hour 10,040, and it's now ten hours later.
+fn dismissed_after_mending() -> Detector {
+  var detector = watch(10_050, mended_leak)
+  detector.dismiss_before(at_hour(10_040))
+  detector
+}
+
+fn stretch_of(detector: Detector) -> (Duration, Size, Moment)? {
+  leak = try detector.current_leak()
+  (leak.width, leak.blocks, leak.first_floor_at)
+}
+
+test "dismissing a mended leak ends it, and leaves every floor" {
+  before = watch(10_050, mended_leak)
+  expect before.dismissed_before() is none and before.trend().verdict == :undecided
+  expect stretch_of(before) == (2h, 24, at_hour(10_002))
+
+  after = dismissed_after_mending()
+  expect after.dismissed_before() == at_hour(10_040)
+  expect after.current_leak() is none and after.leak_projection(each(0, 10_000)) is none
+  expect after.trend() == Trend { ..before.trend(), verdict: :level }
+  expect after.floors() == before.floors() and after.views() == before.views()
+}
+
+test "dismissing at the record's start, or before it, undoes a dismissal" {
+  var detector = dismissed_after_mending()
+  at = at_hour(each(0, -1_000_000))
+  detector.dismiss_before(at)
+  expect detector.dismissed_before() == at and detector.trend().verdict == :undecided
+  expect stretch_of(detector) == (2h, 24, at_hour(10_002))
+}
+
+test "a stretch that begins exactly at the dismissal still counts" {
+  var detector = dismissed_after_mending()
+  detector.dismiss_before(at_hour(10_002))
+  expect stretch_of(detector) == (2h, 24, at_hour(10_002))
+
+  detector.dismiss_before(at_hour(10_002) + each(1us, 1m))
+  expect stretch_of(detector) == (1h, 32, at_hour(10_018))
+  expect detector.current_leak()?.slope.median == 100.0
+}
+
+test "a new leak after a dismissal is found in twelve hours" {
+  var detector = dismissed_after_mending()
+  for hour in 10_051..=10_116 {
+    detector.add(at_hour(hour), 5000 + 50 * max(hour - 10_100, 0))
+    expect (detector.current_leak() is not none) == (hour >= 10_112)
+  }
+
+  expect detector.current_leak() == straight_leak(1h, 16, 10_100, 50.0)
+  expect detector.leak_projection(10_000) == due_at(10_200)
+}
+
+test "a leak that goes on past a dismissal is reported from the stretches that remain" {
+  var detector = watch(100, hour => 100 * hour)
+  detector.dismiss_before(at_hour(50))
+  expect detector.current_leak() == straight_leak(2h, 24, 52, 100.0)
+  expect detector.trend().verdict == :climbing
+  expect detector.leak_projection(20_000) == due_at(200)
+  expect detector.projection(20_000) == due_at(200)
+}
+
+test "a restart forgets a dismissal" {
+  var detector = watch(100, hour => 100 * hour)
+  detector.dismiss_before(at_hour(50))
+  detector.restart(at_hour(0))
+  expect detector.dismissed_before() is none
+
+  for hour in 0..=100 { detector.add(at_hour(hour), 100 * hour) }
+  expect stretch_of(detector) == (4h, 24, at_hour(4))
+}
+
+test "a dismissal that's dated ahead hides a staircase, but not the whole record's climb" {
+  var detector = Detector.new(at_hour(0), hourly)
+  detector.dismiss_before(at_hour(600))
+  for hour in 0..=540 { detector.add(at_hour(hour), hour / 32 * 640) }
+  expect detector.current_leak() is none and detector.trend().verdict == :climbing
+  expect detector.projection(20_000) == due_at(1000)
+}
