@@ -4,7 +4,7 @@ must not panic
 
 import ./pairs { count_pairs, passes_test }
 import ./record { Reading, Width }
-import ./slope { Slope, are_in_order, estimate, median_slope, rounding }
+import ./slope { Slope, are_in_order, estimate, median_slope, rounding, slope_between }
 import ./trend { Tolerance }
 import ./view { View }
 
@@ -41,13 +41,38 @@ pub fn current_floor(views: [View]) -> Reading? {
   (try views.first()).finished_floors().last()
 }
 
-// Of the stretches that show a leak, returns the one with the highest low bound. Any that begins
-// before `cutoff` is passed over.
-pub fn strongest_stretch(views: [View], tolerance: Tolerance, cutoff: Moment?) -> Stretch? {
+// A stretch that begins before this time is passed over. It's the dismissal's time, except that
+// nothing may hide 16 floors that each rise faster than the tolerance (rule 10 in NOTES.md).
+pub fn cutoff_for(views: [View], tolerance: Tolerance, dismissal: Moment?) -> Moment? {
   proved require every view in views { are_in_order(view.floors) }
-  claim (result is not none) == any_leak(views, tolerance, cutoff)
-  claim if result is some(chosen) { is_strongest(chosen, views, tolerance, cutoff) }
+  claim result
+    == if dismissal is some(at) and ends_in_steep_run(views, tolerance) {
+      some(min(at, last_finished(views[0], 16)[0].at))
+    } else {
+      dismissal
+    }
 
+  at = try dismissal
+  narrowest = views.first() else return at
+  run = narrowest.finished_floors().last_items(16)
+  if run.size < 16 { return at }
+  for index in 1..run.size {
+    if slope_between(run[index - 1], run[index]) <= tolerance { return at }
+  }
+
+  min(at, run[0].at)
+}
+
+// Of the stretches that show a leak and aren't dismissed, returns the one with the highest low
+// bound.
+pub fn strongest_stretch(views: [View], tolerance: Tolerance, dismissal: Moment?) -> Stretch? {
+  proved require every view in views { are_in_order(view.floors) }
+  claim (result is not none) == any_leak(views, tolerance, cutoff_for(views, tolerance, dismissal))
+  claim if result is some(chosen) {
+    is_strongest(chosen, views, tolerance, cutoff_for(views, tolerance, dismissal))
+  }
+
+  cutoff = cutoff_for(views, tolerance, dismissal)
   leaking = leaking_stretches(views, try current_floor(views), tolerance, cutoff)
   prove every stretch in leaking { 0.0 < stretch.slope.low <= 1e31 }
   prove any_leak(views, tolerance, cutoff) == (leaking.size > 0)
@@ -152,6 +177,13 @@ pub spec fn last_finished(view: View, size: Int) -> [Reading] {
   } else {
     []
   }
+}
+
+// The narrowest view's last 16 finished floors each rise faster than the tolerance.
+pub spec fn ends_in_steep_run(views: [View], tolerance: Tolerance) -> Bool {
+  if views.size == 0 { return false }
+  run = last_finished(views[0], 16)
+  run.size == 16 and every i in 1..16 { slope_between(run[i - 1], run[i]) > tolerance }
 }
 
 // The floors aren't passed over, since they begin at or after the cutoff.

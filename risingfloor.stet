@@ -103,6 +103,8 @@ pub fn Detector.restart(edit self, at: Moment) {
 
 // Dismisses the climb before `at`, so that a stretch which begins earlier is no longer a current
 // leak. Any time is accepted, and replaces the one before, so the record's start undoes a mistake.
+// The narrowest view's last 16 finished floors still count while each rises faster than the
+// tolerance.
 pub fn Detector.dismiss_before(edit self, at: Moment) {
   claim identical(self, Detector { ..old self, dismissal: at })
 
@@ -155,10 +157,11 @@ pub fn Detector.projection(self, limit: Int) -> Projection? {
 // trend, it isn't outvoted by a long healthy past, or kept up by a climb that has ended.
 pub fn Detector.current_leak(self) -> Leak? {
   spec tolerance = @settings.tolerance_per_hour
-  claim (result is not none) == leak.any_leak(@views(), tolerance, @dismissed_before())
+  spec cutoff = leak.cutoff_for(@views(), tolerance, @dismissed_before())
+  claim (result is not none) == leak.any_leak(@views(), tolerance, cutoff)
   claim if result is some(found) {
     any stretch: leak.Stretch {
-      leak.is_strongest(stretch, @views(), tolerance, @dismissed_before())
+      leak.is_strongest(stretch, @views(), tolerance, cutoff)
         and identical(found, stretch.summary())
     }
   }

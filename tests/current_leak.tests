@@ -1,4 +1,6 @@
-import risingfloor { Detector, Leak, Projection, Range, Settings, Significance, Slope, Trend }
+import risingfloor {
+  Detector, Leak, Projection, Range, Settings, Significance, Slope, Trend, end_of_calendar,
+}
 
 fn at_hour(hour: Int) -> Moment { Moment.epoch() + hour * 1h }
 
@@ -254,4 +256,34 @@ test "a dismissal that's dated ahead hides a staircase, but not the whole record
   for hour in 0..=540 { detector.add(at_hour(hour), hour / 32 * 640) }
   expect detector.current_leak() is none and detector.trend().verdict == :climbing
   expect detector.projection(20_000) == due_at(1000)
+}
+
+test "no dismissal hides 16 floors that each rise faster than the tolerance" {
+  var detector = watch(100, hour => 100 * hour)
+  detector.dismiss_before(each(at_hour(84) + 1us, at_hour(100), at_hour(600), end_of_calendar))
+  expect detector.current_leak() == straight_leak(1h, 16, 84, 100.0)
+  expect detector.leak_projection(20_000) == due_at(200)
+}
+
+test "a steady leak that's dismissed as it's mended ends with the first floor that doesn't rise" {
+  var detector = watch(10_040, mended_leak)
+  detector.dismiss_before(at_hour(10_040))
+  detector.add(at_hour(10_041), 5000)
+  expect detector.dismissed_before() == at_hour(10_040)
+  expect stretch_of(detector) == (1h, 16, at_hour(10_025))
+  expect detector.trend().verdict == :undecided
+
+  detector.add(at_hour(10_042), 5000)
+  expect detector.current_leak() is none and detector.trend().verdict == :level
+}
+
+test "one rise among the last 16 floors that's within the tolerance lets them be dismissed" {
+  slow_hour = each(84..=100)
+  rise = each(10, 11)
+  var detector = watch(100, hour => 100 * hour - (if hour >= slow_hour { 100 - rise } else { 0 }))
+  expect detector.current_leak() is not none
+
+  // The last 16 finished floors are those of hours 84 to 99.
+  detector.dismiss_before(at_hour(100))
+  expect (detector.current_leak() is none) == (rise == 10 and 85 <= slow_hour <= 99)
 }

@@ -36,6 +36,9 @@ test "16 floors that each rise faster than the tolerance are a leak, after any p
 
   detector.add(dawn + micros * 1us, Int.min_value())
   expect detector.current_leak() is some(leak) and leak.slope.low > F64(tolerance)
+
+  detector.dismiss_before(dawn + (micros + rng.between(-1, 1) * draw_size(edit rng, 44)) * 1us)
+  expect detector.current_leak() is some(kept) and kept.slope.low > F64(tolerance)
 }
 
 test "neither taller peaks nor one step is a leak, even at a tolerance of zero" (seed: Int) {
