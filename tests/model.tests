@@ -221,13 +221,18 @@ fn current_floor(detector: Detector) -> Reading {
 }
 
 // Takes the views as given, since tests/views.tests compares those with a model of their own.
-fn plain_leak(detector: Detector, tolerance_per_hour: Int) -> PlainLeak? {
+fn plain_leak(detector: Detector, tolerance_per_hour: Int, dismissal: Moment?) -> PlainLeak? {
   tolerance = Step { change: tolerance_per_hour, micros: 3_600_000_000 }.rate()
   var leaks = List<PlainLeak>()
   for view in detector.views() {
     for count in [16, 24, 32] {
       if view.floors.size < count + 1 { continue }
       floors = view.floors.last_items(count + 1).first_items(count)
+      is_dismissed = dismissal is some(at) and floors[0].at < at
+      is_narrowest = view.width == detector.settings.block
+      is_promised = is_narrowest and count == 16 and each_is_steep(floors, tolerance)
+      if is_dismissed and not is_promised { continue }
+
       middle = median_of(floors.map(floor => whole(floor.value)))
       if not middle.is_under(whole(current_floor(detector).value)) { continue }
 
@@ -245,6 +250,15 @@ fn plain_leak(detector: Detector, tolerance_per_hour: Int) -> PlainLeak? {
   leaks.first_where(
     leak => not leaks.any(other => is_plainly_under(leak.rates.low, other.rates.low))
   )
+}
+
+// Whether each floor rises from the one before faster than the tolerance, as in rule 10.
+fn each_is_steep(floors: [Reading], tolerance: Fraction) -> Bool {
+  for index in 1..floors.size {
+    if not tolerance.is_under(steps_of(floors[index - 1..index + 1])[0].rate()) { return false }
+  }
+
+  true
 }
 
 // Whether one rate is under another by more than a trillionth of it.
@@ -289,7 +303,29 @@ fn draw_service(edit rng: random.Rng) -> (Detector, Int) {
 test "the current leak and its projection agree with exact fractions" (seed: Int) {
   var rng = random.new(seed)
   (detector, tolerance) = draw_service(edit rng)
-  expected = plain_leak(detector, tolerance) else {
+  expect_leak(detector, plain_leak(detector, tolerance, none), edit rng)
+}
+
+test "the leak that remains after a dismissal agrees with exact fractions" (seed: Int) {
+  var rng = random.new(seed), service = draw_service(edit rng)
+  while service.0.current_leak() is none { service = draw_service(edit rng) }
+
+  var detector = take service.0
+  detector.dismiss_before(draw_dismissal(detector, edit rng))
+  at = draw_dismissal(detector, edit rng)
+  detector.dismiss_before(at)
+  expect_leak(detector, plain_leak(detector, service.1, at), edit rng)
+}
+
+// It's within a microsecond of where a stretch begins, or now and then of any floor.
+fn draw_dismissal(detector: Detector, edit rng: random.Rng) -> Moment {
+  floors = detector.views()[rng.below(3)].floors
+  from_end = [17, 25, 33, 1 + rng.below(33)][rng.below(4)]
+  floors.last_items(from_end)[0].at + rng.between(-1, 1) * 1us
+}
+
+fn expect_leak(detector: Detector, modeled: PlainLeak?, edit rng: random.Rng) {
+  expected = modeled else {
     expect detector.current_leak() is none and detector.leak_projection(0) is none
     return
   }
