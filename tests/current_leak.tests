@@ -287,3 +287,12 @@ test "one rise among the last 16 floors that's within the tolerance lets them be
   detector.dismiss_before(at_hour(100))
   expect (detector.current_leak() is none) == (rise == 10 and 85 <= slow_hour <= 99)
 }
+
+test "moving a dismissal back restores a stronger stretch, in place of the one that remained" {
+  var detector = dismissed_after_mending()
+  detector.dismiss_before(at_hour(10_018))
+  expect stretch_of(detector) == (1h, 32, at_hour(10_018))
+
+  detector.dismiss_before(at_hour(0))
+  expect stretch_of(detector) == (2h, 24, at_hour(10_002))
+}
