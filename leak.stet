@@ -44,7 +44,6 @@ pub fn current_floor(views: [View]) -> Reading? {
 // A stretch that begins before this time is passed over. It's the dismissal's time, except that
 // nothing may hide 16 floors that each rise faster than the tolerance (rule 10 in NOTES.md).
 pub fn cutoff_for(views: [View], tolerance: Tolerance, dismissal: Moment?) -> Moment? {
-  proved require every view in views { are_in_order(view.floors) }
   claim result
     == if dismissal is some(at) and ends_in_steep_run(views, tolerance) {
       some(min(at, last_finished(views[0], 16)[0].at))
@@ -55,12 +54,8 @@ pub fn cutoff_for(views: [View], tolerance: Tolerance, dismissal: Moment?) -> Mo
   at = try dismissal
   narrowest = views.first() else return at
   run = narrowest.finished_floors().last_items(16)
-  if run.size < 16 { return at }
-  for index in 1..run.size {
-    if slope_between(run[index - 1], run[index]) <= tolerance { return at }
-  }
-
-  min(at, run[0].at)
+  is_steep = run.size == 16 and every i in 1..16 { slope_between(run[i - 1], run[i]) > tolerance }
+  if is_steep { min(at, run[0].at) } else { at }
 }
 
 // Of the stretches that show a leak and aren't dismissed, returns the one with the highest low

@@ -153,7 +153,7 @@ pub proof fn a_verdict_needs_enough_blocks(detector: Detector) {
   )
 }
 
-// Nothing that came earlier can hide 16 floors that each rise faster than the tolerance.
+// Neither the past nor a dismissal can hide 16 floors that each rise faster than the tolerance.
 pub proof fn a_steep_run_is_a_leak(detector: Detector, limit: Int) {
   spec narrowest = detector.views()[0]
   spec tolerance = detector.settings.tolerance_per_hour
@@ -166,6 +166,12 @@ pub proof fn a_steep_run_is_a_leak(detector: Detector, limit: Int) {
   floors = last_finished(narrowest, 16)
   steep_floors_show_a_leak(floors, tolerance)
   prove leak.ends_in_leak(narrowest, 16, floors[15], tolerance)
+  prove every i in 1..16 { slope.slope_between(floors[i - 1], floors[i]) > tolerance }
+  prove leak.ends_in_steep_run(detector.views(), tolerance)
+  prove leak.counts(
+    floors,
+    leak.cutoff_for(detector.views(), tolerance, detector.dismissed_before()),
+  )
 }
 
 // The leak's own stretch passes the test, at whatever significance the caller asked for.
