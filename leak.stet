@@ -259,3 +259,48 @@ pub spec fn exceeds_median(current: Reading, floors: [Reading]) -> Bool {
   values = floors.map(floor => floor.value).sorted()
   floors.size > 0 and 2 * current.value > values[(floors.size - 1) / 2] + values[floors.size / 2]
 }
+
+// The cutoff `later` passes over all that `earlier` does.
+pub spec fn is_no_earlier(later: Moment?, earlier: Moment?) -> Bool {
+  if earlier is some(from) { later is some(at) and from <= at }
+}
+
+// A tie goes to the stretch that begins earliest. So a later cutoff that leaves the winner also
+// leaves all that it was tied with, including the highest, and the same one wins again.
+pub proof fn the_winner_wins_again(
+  first: Stretch,
+  second: Stretch,
+  views: [View],
+  tolerance: Tolerance,
+  earlier: Moment?,
+  later: Moment?,
+) {
+  require every view in views { are_in_order(view.floors) }
+  require every j in 0..views.size {
+    every i in 0..j { views[i].width != views[j].width }
+  }
+
+  require is_no_earlier(later, earlier), counts(first.floors, later)
+  require is_strongest(first, views, tolerance, earlier),
+    is_strongest(second, views, tolerance, later)
+  claim identical(first, second)
+
+  prove is_leaking(first, views, tolerance, later) and is_leaking(second, views, tolerance, earlier)
+  prove every top: Stretch {
+    if is_highest(top, views, tolerance, earlier)
+        and wins_tie(first, top, views, tolerance, earlier) {
+      is_highest(top, views, tolerance, later) and wins_tie(first, top, views, tolerance, later)
+    }
+  } by {
+    prove 0.0 < top.slope.low <= 1e31
+    prove is_tied(top, top)
+    prove is_leaking(top, views, tolerance, later)
+    prove every other: Stretch {
+      if is_leaking(other, views, tolerance, later) { is_leaking(other, views, tolerance, earlier) }
+    }
+  }
+
+  prove is_strongest(first, views, tolerance, later)
+  prove first.floors[0].at == second.floors[0].at and first.width == second.width
+  prove first.floors == second.floors
+}
