@@ -30,14 +30,16 @@ fn main() {
 
 That prints `leaking 3000 KB an hour`, and a range on February 4, 2027, whose ends are equal because this floor has no scatter. demo/main.stet watches four noisier servers, and one of them has a late leak.
 
-To watch a long-running service, keep one detector and ask for `current_leak`, as above. `trend` and `projection` judge the whole record, which suits a soak test or a very slow leak.
+To watch a long-running service, keep one detector and ask for `current_leak`, as above. Once you've dealt with a leak, dismiss it. `trend` and `projection` judge the whole record, which suits a soak test or a very slow leak.
 
 ## Calls
 | Call | What it does |
 |-|-|
 | `Detector.new(start, settings)` | Begins a record. |
 | `add(at, value)` | Takes an Int in any unit. Readings may be late or uneven. It fails with `BeforeStart` for one that's older than the record. |
-| `restart(at)` | Forgets everything, and begins a new record at `at`. |
+| `restart(at)` | Forgets everything, including any dismissal, and begins a new record at `at`. |
+| `dismiss_before(at)` | Dismisses the climb before `at` from the current leak, and keeps the record. It takes any time, and replaces the last dismissal. |
+| `dismissed_before()` | Returns the time of the dismissal that's in force, or none. |
 | `current_leak()` | Returns none unless a stretch of recent floors shows a leak. Otherwise it has that stretch's `width` of block, its count of floors as `blocks`, its `first_floor_at` and its `slope`. |
 | `leak_projection(limit)` | Returns none unless there's a current leak. Otherwise it's like `projection`, but from that stretch. |
 | `trend()` | Returns the whole record's `verdict`, how many `blocks` were judged, their rising, falling and tied `pairs`, and the `slope` per hour, as `low`, `median` and `high`. |
@@ -64,9 +66,9 @@ A *stretch* is the last 16, 24 or 32 finished floors of one view. It shows a lea
 - Its older half and its newer half each have a median slope above the tolerance.
 - The current floor is above the median of its values.
 
-The current leak is the one with the highest low bound. Bounds that differ only by rounding are tied, and a tie goes to the stretch that begins earliest, and then to the narrower. Its projection is `:reached` when the current floor is at the limit. Otherwise the times come from the stretch's floors, and none is before the current floor's.
+Of those that aren't dismissed, the current leak is the one with the highest low bound. Bounds that differ only by rounding are tied, and a tie goes to the stretch that begins earliest, and then to the narrower. Its projection is `:reached` when the current floor is at the limit. Otherwise the times come from the stretch's floors, and none is before the current floor's.
 
-A clean leak after a flat past is found in 12 blocks. If it stops and the memory isn't given back, the wider views go on reporting it for about as long again as it ran.
+A clean leak after a flat past is found in 12 blocks. If it stops and the memory isn't given back, the wider views go on reporting it for about as long again as it ran, unless you dismiss it.
 
 **Set a tolerance above zero.** Up to 36 stretches are tried at each look, and each is a chance of a false alarm. test/false_leaks.stet watches 500 healthy months in blocks of an hour, and asks after every block. Each floor is drawn at random from a band 10,000 tall.
 
@@ -79,6 +81,15 @@ A clean leak after a flat past is found in 12 blocks. If it stops and the memory
 So a twentieth of the floors' scatter per block is a sensible tolerance. Floors that wander, and don't just scatter, will raise more alarms than these. So will one step between two noisy stretches, which can pass for a leak until the tolerance is about a tenth of the scatter per block.
 
 **A daily cycle looks like a leak unless `block` spans it.** If the floor rises with each day's load, a narrow view sees a real climb every morning. A `block` of 24 hours stops that, but then a leak takes about 12 days to find.
+
+## When to dismiss and when to restart
+**Dismiss when the program kept running and the climb is over,** because you mended the leak or a cache finished filling. Give `dismiss_before` the time when the climb ended. A stretch whose first floor is earlier than that is then passed over, and the current leak, its projection and the choice between level and undecided go by the stretches that remain. A new leak is still found, once it shows in a stretch that begins at or after that time.
+
+**Restart when the old readings no longer describe the program,** because it was restarted or your clock was ahead. That throws away the whole record. It's also the only way to take a climb out of the whole record, whose slope, projection and climbing verdict take no notice of a dismissal.
+
+Each dismissal replaces the one before, so `detector.dismiss_before(detector.start())` undoes a mistake.
+
+**A dismissal doesn't hide a steady climb that's still going on.** While the narrowest view's last 16 finished floors each rise from the one before faster than the tolerance, that stretch counts, whatever time you gave. So a steady leak that you mend and dismiss at once is reported for a block or two more. A dismissal that's dated ahead hides every other leak, until there are 16 finished floors from its date onward.
 
 ## Verdicts
 The newest block is never judged, since its trough may be yet to come. The other floors get the one-sided Mann-Kendall test, with a tied pair counted against a climb, and the slope is the median of all their pairs' slopes (Theil-Sen).
@@ -109,14 +120,17 @@ The newest block is never judged, since its trough may be yet to come. The other
 - The verdict is level exactly as Verdicts says, given the slope's high bound. That bound's value is only tested, but enough finished floors that never rise are always called level, unless there's a current leak.
 - If there are eight or more finished floors and each is above the one before, the verdict is climbing. Finished floors that end on a new high, or with eight that keep rising, are never called level, whatever came before.
 - `projection` is `:reached` exactly when the newest finished floor is at the limit or over it. Otherwise its three times are in order, and none is before that floor. The same holds of `leak_projection` and the current floor.
-- There's a current leak exactly when some stretch meets the three conditions, and it's the stretch that the rules choose, given the slopes. The slopes' values are only tested.
+- There's a current leak exactly when some stretch that isn't passed over meets the three conditions, and it's the stretch that the rules choose, given the slopes. The slopes' values are only tested.
 - `leak_projection` gives an answer exactly when there's a current leak, and that leak's stretch always passes the significance test.
-- If the narrowest view's last 16 finished floors each rise from the one before faster than the tolerance, there's a current leak, whatever came before. That goes by each rise's slope as it's worked out, which has to beat the tolerance by more than a trillionth of it.
+- If the narrowest view's last 16 finished floors each rise from the one before faster than the tolerance, there's a current leak, whatever came before and whatever is dismissed. That goes by each rise's slope as it's worked out, which has to beat the tolerance by more than a trillionth of it.
 - If the readings never go under a baseline that's flat or takes one step, and come back to it in each finished block of the first width, no peaks can make a current leak.
+- Dismissing changes no floor, and neither the whole record's slope, its projection, nor whether it's climbing. A detector with a dismissal has a current leak only if one with the same readings and none would.
+- If the current leak's stretch begins at or after the time that you give, that leak and its projection stay as they were. That leaves out moving a dismissal back, which can bring back a stronger stretch.
+- A dismissal replaces the one before, and stays in force as readings are added. One at the record's start gives the same leak, projection and trend as none.
 - Nothing in the package panics. That no call has a precondition for you to meet is only tested.
 
 ## What's only tested
-- The slope and its bounds, and the projected times themselves, which are worked out in floats. tests/model.tests compares them with a model in exact fractions, on drawn records of up to 32 floors at uneven times. Slopes have to agree to 14 digits of their bounds, and times to a microsecond plus a trillionth of the time since the first floor. It does the same for the current leak and its projection.
+- The slope and its bounds, and the projected times themselves, which are worked out in floats. tests/model.tests compares them with a model in exact fractions, on drawn records of up to 32 floors at uneven times. Slopes have to agree to 14 digits of their bounds, and times to a microsecond plus a trillionth of the time since the first floor. It does the same for the current leak and its projection, with and without a dismissal.
 - That the range holds the true time when the last eight finished floors are in a straight line, after any past, and nearly always when they scatter by less than they rise. For the current leak, the first of those is tested, of its stretch's last eight. See tests/true_time.tests.
 - The rates of false alarms, and how soon a leak is found or let go.
 - That a leak which begins late in a record is called climbing in the end. For its first ten blocks or so, it can be called level whenever the newest finished floor isn't a new high: under an older high, after a dip, or between the steps of a staircase. Heavy scatter or long steps make that last longer.
