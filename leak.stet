@@ -292,7 +292,6 @@ pub proof fn the_winner_wins_again(
       is_highest(top, views, tolerance, later) and wins_tie(first, top, views, tolerance, later)
     }
   } by {
-    prove 0.0 < top.slope.low <= 1e31
     prove is_tied(top, top)
     prove is_leaking(top, views, tolerance, later)
     prove every other: Stretch {
