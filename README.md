@@ -89,7 +89,7 @@ So a twentieth of the floors' scatter per block is a sensible tolerance. Floors 
 
 Each dismissal replaces the one before, so `detector.dismiss_before(detector.start())` undoes a mistake.
 
-**A dismissal doesn't hide a steady climb that's still going on.** While the narrowest view's last 16 finished floors each rise from the one before faster than the tolerance, that stretch counts, whatever time you gave. So a steady leak that you mend and dismiss at once is reported for a block or two more. A dismissal that's dated ahead hides every other leak, until there are 16 finished floors from its date onward.
+**A dismissal doesn't hide an unbroken rise.** While the narrowest view's last 16 finished floors each rise from the one before faster than the tolerance, that stretch counts, whatever time you gave. So a steady leak that you mend and dismiss at once is reported for a block or two more. A dismissal that's dated ahead hides every other leak, until there are 16 finished floors from its date onward.
 
 ## Verdicts
 The newest block is never judged, since its trough may be yet to come. The other floors get the one-sided Mann-Kendall test, with a tied pair counted against a climb, and the slope is the median of all their pairs' slopes (Theil-Sen).
