@@ -100,34 +100,55 @@ The newest block is never judged, since its trough may be yet to come. The other
 
 ## Getting a true answer
 - **Let the readings see the troughs.** Take one just after each cleanup if you can. A block that misses the trough has garbage in its floor, and then more garbage looks like a leak. That includes a block that a pause in the readings cut short, and cleanups that get rarer as the peaks grow.
-- **Don't add readings from the future.** Each one counts until a restart. One is enough to get a peak judged as a floor, two can put the projection after their date, and many can hide a leak. Call `restart` if your clock turns out to have been ahead.
+- **Don't add readings from the future.** Each one counts until a restart. One is enough to get a peak judged as a floor, and two can put the projection after their date and hide every current leak. Call `restart` if your clock turns out to have been ahead.
 - **Start after warm-up,** since a cache that's filling is a real climb. Make `block` span any daily cycle in the floor for the same reason.
 - **Each look is another chance of a false alarm.** Asked after every block of a record that grew to 4,096 first widths, about 1 healthy detector in 20 said climbing at some point with the default significance. It was 1 in 3 with `:one_in_100`.
 - **Undecided isn't an alarm.** With 64 blocks, about 3 looks in 100 at a healthy, noisy floor see what may be the start of a climb, and are undecided at any tolerance.
 - **The whole record votes.** A leak that begins late in a long record takes a good part of that record's age to be called climbing. It isn't seen at all for up to two blocks, which is weeks in a record that's a year old. And a climb that has ended goes on being called climbing. To know what's happening now, ask for `current_leak`.
-- **Plan by `earliest`.** `likely` follows all the floors of the whole record, or of the leak's stretch, so it's too late for a leak that began or sped up partway through them. The range widens to cover a new pace once eight or more finished floors show it through their scatter, and until then it can miss too. If they show that the climb has slowed and may have stopped, `latest` is `end_of_calendar`.
+- **Plan by `earliest`.** `likely` follows all the floors of the whole record, or of the leak's stretch, so it's too late for a leak that began or sped up partway through them. The range widens to cover a new pace once eight or more of those floors show it through their scatter, and until then it can miss too. With wide blocks, that can take weeks or months. If they show that the climb has slowed and may have stopped, `latest` is `end_of_calendar`.
 - **The projection is of the floor,** and assumes a straight line. The peaks reach the limit sooner, so leave room for them.
 
 ## What's proved
+The values of the slopes and of the projected times are only tested, so a rule here that uses a slope takes it as it was worked out. And these rules are about the readings that you gave. They don't protect you from a block that missed its trough, or from readings dated in the future.
+
+**What's stored**
 - Each floor of the whole record is exactly the lowest accepted reading in its block, through any number of joins. Each block with a reading has one floor, and there are never more than `max_blocks`.
-- The width is `block`, doubled just often enough for the readings to fit in `max_blocks` blocks. Joining always leaves more than half that many floors, which is enough for a verdict.
+- The whole record's width is `block`, doubled just often enough for the readings to fit in `max_blocks` blocks. Joining always leaves more than half that many floors, which is enough for a verdict.
 - The views have the widths given above. Each holds exactly the lowest accepted readings of its newest 33 blocks that have any, and no more.
 - A reading is refused exactly when it's from before the record began, and then nothing changes. After a restart, the detector is the same as a new one.
-- Raising readings that are floors neither of the whole record nor of a view changes no answer. Nor does the order in which readings arrive, or giving one twice. If only the whole record's floors are left alone, so are its projection and its trend, except that a current leak may come or go, and move the verdict between level and undecided.
-- If the readings never go under some baseline and come back to it in each finished block, no peaks can make the verdict climbing. Nor can floors that never rise. Nothing is promised about peaks in a finished block whose readings missed the trough.
-- The verdict is climbing, and `projection` gives an answer, exactly when the finished floors pass the test.
-- A trend's `blocks` and `pairs` are exactly those of the finished floors. It has a `slope` exactly when there are the 5, 6 or 8 blocks that the significance needs, and until then it's undecided.
-- The verdict is level exactly as Verdicts says, given the slope's high bound. That bound's value is only tested, but enough finished floors that never rise are always called level, unless there's a current leak.
-- If there are eight or more finished floors and each is above the one before, the verdict is climbing. Finished floors that end on a new high, or with eight that keep rising, are never called level, whatever came before.
-- `projection` is `:reached` exactly when the newest finished floor is at the limit or over it. Otherwise its three times are in order, and none is before that floor. The same holds of `leak_projection` and the current floor.
-- There's a current leak exactly when some stretch that isn't passed over meets the three conditions, and it's the stretch that the rules choose, given the slopes. The slopes' values are only tested.
-- `leak_projection` gives an answer exactly when there's a current leak, and that leak's stretch always passes the significance test.
-- If the narrowest view's last 16 finished floors each rise from the one before faster than the tolerance, there's a current leak, whatever came before and whatever is dismissed. That goes by each rise's slope as it's worked out, which has to beat the tolerance by more than a trillionth of it.
-- If the readings never go under a baseline that's flat or takes one step, and come back to it in each finished block of the first width, no peaks can make a current leak.
-- Dismissing changes no floor, and neither the whole record's slope, its projection, nor whether it's climbing. A detector with a dismissal has a current leak only if one with the same readings and none would.
-- If the current leak's stretch begins at or after the time that you give, that leak and its projection stay as they were. That leaves out moving a dismissal back, which can bring back a stronger stretch.
+- The order in which a record's readings arrive changes no answer. Nor does giving one twice.
+
+**Peaks**
+- Raising readings that aren't floors, in the whole record or in a view, changes no answer.
+- Raising readings that are floors only in a view doesn't change the whole record's slope, its projection, or whether it's climbing. It can change the current leak, and so move the verdict between level and undecided.
+- If the readings never go under a flat baseline, and come back to it in each finished block of the whole record, no peaks can make the verdict climbing.
+- If they never go under a baseline that's flat or takes one step, and come back to it in each finished block of the first width, no peaks can make a current leak.
+
+**The verdict.** The floors here are the whole record's finished floors. In an old record, each may stand for days or weeks.
+- The verdict is climbing exactly when the floors pass the test, and level exactly as Verdicts says.
+- A trend's `blocks` and `pairs` are exactly those of the floors. It has a `slope` exactly when there are the 5, 6 or 8 floors that the significance needs, and until then it's undecided.
+- Floors that never rise are never climbing. Once there are enough of them they're level, unless there's a current leak.
+- If there are eight or more floors and each is above the one before, the verdict is climbing.
+- Floors that end on a new high, or with eight that keep rising, are never called level, whatever came before.
+
+**The current leak**
+- There's a current leak exactly when a stretch meets the three conditions above, and isn't passed over for a dismissal. The one that's reported has the highest low bound, with ties settled as above.
+- That stretch always passes the significance test.
+- If the narrowest view's last 16 finished floors each rise from the one before faster than the tolerance, there's a current leak, whatever came before and whatever is dismissed. To allow for rounding, each has to beat the tolerance by more than a trillionth of it.
+
+**Projections**
+- `projection` gives an answer exactly when the verdict is climbing, and `leak_projection` exactly when there's a current leak. Otherwise they give none, **even if the floor is over the limit,** so check your readings against the limit yourself.
+- An answer from `projection` is `:reached` exactly when the whole record's newest finished floor is at the limit or over it. That floor can be weeks old. An answer from `leak_projection` goes by the current floor instead.
+- Any other answer has its three times in order, and none is before the floor that it goes by.
+
+**Dismissing**
+- Dismissing changes no floor. Nor does it change the whole record's slope, its projection, or whether it's climbing.
+- A dismissal never gives you a current leak where there would be none without it.
+- If the current leak's stretch begins at or after the time that you give, that leak and its projection stay as they were. The exception is moving a dismissal back, which can bring back a stronger stretch.
 - A dismissal replaces the one before, and stays in force as readings are added. One at the record's start gives the same leak, projection and trend as none.
-- Nothing in the package panics. That no call has a precondition for you to meet is only tested.
+
+**Panics**
+- Once you've built valid `Settings`, nothing in the package panics. That no call asks anything more of its arguments is only tested.
 
 ## What's only tested
 - The slope and its bounds, and the projected times themselves, which are worked out in floats. tests/model.tests compares them with a model in exact fractions, on drawn records of up to 32 floors at uneven times. Slopes have to agree to 14 digits of their bounds, and times to a microsecond plus a trillionth of the time since the first floor. It does the same for the current leak and its projection, with and without a dismissal.
