@@ -296,3 +296,23 @@ test "moving a dismissal back restores a stronger stretch, in place of the one t
   detector.dismiss_before(at_hour(0))
   expect stretch_of(detector) == (2h, 24, at_hour(10_002))
 }
+
+fn slow_climb_then_jump(hour: Int) -> Int {
+  if hour < 10_000 { hour } else { 50_000 }
+}
+
+test "the whole record's projection is reached once the current floor is at the limit" {
+  detector = watch(10_100, slow_climb_then_jump)
+  expect detector.trend().verdict == :climbing and detector.current_leak() is none
+  expect detector.projection(each(20_000, 50_000)) == :reached
+}
+
+test "a jump over the limit isn't judged until its block is finished" {
+  expect watch(10_000, slow_climb_then_jump).projection(20_000) == due_at(20_000)
+  expect watch(10_001, slow_climb_then_jump).projection(20_000) == :reached
+}
+
+test "one step over the limit gets no projection, since there's no significant climb" {
+  detector = watch(199, hour => if hour < 50 { 1000 } else { 5000 })
+  expect detector.projection(2000) is none and detector.leak_projection(2000) is none
+}
