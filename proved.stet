@@ -192,6 +192,13 @@ pub proof fn a_projected_leak_passes_the_test(detector: Detector, limit: Int) {
   }
 }
 
+// Whatever a projection is drawn from, it can't leave time for what has already happened.
+pub proof fn no_time_is_left_at_the_limit(detector: Detector, limit: Int) {
+  require leak.current_floor(detector.views()) is some(current) and current.value >= limit
+  claim detector.projection(limit) is not some(:expected(_))
+  claim detector.leak_projection(limit) is not some(:expected(_))
+}
+
 // A claim can't make a call that edits its argument, so this makes it on a copy.
 fn dismissed(detector: Detector, at: Moment) -> Detector {
   var after = copy detector

@@ -195,11 +195,13 @@ test "the projected times agree with exact fractions" (seed: Int) {
   newest = floors[floors.size - 1]
   rates = plain_rates(floors, detector.settings.significance) else panic("a climb has a slope")
   changed = changed_rates(floors, rates.median)
+  current = current_floor(detector)
   expect detector.projection(newest.value) == :reached
+  expect detector.projection(current.value) == :reached
 
   // The nearest limits give times that have passed, and the farthest are beyond the calendar.
   for bits in 0..=60 by 6 {
-    limit = newest.value.checked_add(1 + rng.below(1 << bits)) else break
+    limit = max(newest.value, current.value).checked_add(1 + rng.below(1 << bits)) else break
     some(:expected(range)) = detector.projection(limit) else panic("the limit is still ahead")
     found = [range.earliest, range.likely, range.latest]
     for index, time in plain_times(floors, rates, changed, limit) {
