@@ -10,7 +10,7 @@
 3. After I declare a restart, nothing from before it counts.
 4. I'm given a time to the limit only when the climb passes the significance test. For the current leak, that's the climb of its stretch.
 5. A floor that keeps rising is called climbing once there are enough blocks, and is never called level, whatever came before it.
-6. I'm never told that there's time left when the newest finished floor is already at the limit, and a range never runs backward. For the current leak, that floor is the current floor.
+6. Neither projection tells me that there's time left when the current floor is at the limit or over it. Nor does the whole record's when its own newest finished floor is. A range never runs backward.
 7. The detector doesn't leak: it keeps a fixed number of floors however long it runs.
 8. The whole record's blocks are joined no further than needed, and joining never leaves too few for a verdict.
 9. If the last eight finished floors are in a straight line, a projected range holds the time when that line meets the limit, whatever came before. For the current leak, those are the last eight of its stretch, and a time before the current floor's counts as that time.

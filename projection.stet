@@ -10,32 +10,27 @@ import ./slope { Slope, estimate, hours, median, rise, rounding }
 pub data Range { earliest: Moment, likely: Moment, latest: Moment }
 
 pub type Projection =
-  | reached  // The newest floor is already at the limit or over it.
+  | reached  // The floor is already at the limit or over it.
   | expected(Range)
 
 // The last Moment that there is, some 18,000 years from now.
 pub const end_of_calendar: Moment = Moment.epoch() + (1 << 59) * 1us
 
-// This is only meaningful for floors that climb, whose slope has a low bound above zero.
-pub fn project(floors: [Reading], rate: Slope, limit: Int) -> Projection {
+// The lines come from `floors`, which have to climb, so that `rate` has a low bound above zero. No
+// time is before the floor `since`. That may be weeks old, so `current` is the latest word on where
+// the floor is.
+pub fn project(
+  floors: [Reading],
+  rate: Slope,
+  since: Reading,
+  current: Reading,
+  limit: Int,
+) -> Projection {
   proved require 1 <= floors.size <= 1024
-  claim (result is :reached) == (floors[floors.size - 1].value >= limit)
-  claim if result is :expected(range) {
-    floors[floors.size - 1].at <= range.earliest <= range.likely <= range.latest
-  }
+  claim (result is :reached) == (since.value >= limit or current.value >= limit)
+  claim if result is :expected(range) { since.at <= range.earliest <= range.likely <= range.latest }
 
-  project_from(floors[floors.size - 1], floors, rate, limit)
-}
-
-// The lines come from `floors`, but `current` is the latest word on where the floor is.
-pub fn project_from(current: Reading, floors: [Reading], rate: Slope, limit: Int) -> Projection {
-  proved require 1 <= floors.size <= 1024
-  claim (result is :reached) == (current.value >= limit)
-  claim if result is :expected(range) {
-    current.at <= range.earliest <= range.likely <= range.latest
-  }
-
-  if current.value >= limit { return :reached }
+  if since.value >= limit or current.value >= limit { return :reached }
 
   // A line through all the floors resists a stray one, but lags if the leak has changed its pace.
   // So the range also covers the lines that start from the newest floor, at any recent pace.
@@ -45,10 +40,10 @@ pub fn project_from(current: Reading, floors: [Reading], rate: Slope, limit: Int
   earliest = min(crossing(floors, rate.high, limit), crossing([newest], pace.high, limit))
   latest = max(crossing(floors, rate.low, limit), crossing([newest], pace.low, limit))
 
-  // The floor was still under the limit at the newest reading of it, whatever a line says.
-  middle = max(likely, current.at)
+  // The floor was still under the limit then, whatever a line says.
+  middle = max(likely, since.at)
   :expected(Range {
-    earliest: min(max(earliest, current.at), middle),
+    earliest: min(max(earliest, since.at), middle),
     likely: middle,
     latest: max(latest, middle),
   })

@@ -29,7 +29,8 @@ pub proof fn peaks_alone_never_climb(detector: Detector, baseline: Int, limit: I
 }
 
 // However the whole record's floors scatter or drift, raising any of the other readings changes
-// nothing that it says. Some of those may be a view's floors, and so begin or end a current leak.
+// nothing that it says. Some of those may be a view's floors, and so begin or end a current leak,
+// or take the current floor to the limit.
 pub proof fn taller_peaks_leave_the_whole_record(detector: Detector, taller: Detector, limit: Int) {
   require began_alike(detector, taller), are_raised(taller.readings(), detector.readings())
   require every floor in detector.floors() { taller.readings().has(floor) }
@@ -40,7 +41,15 @@ pub proof fn taller_peaks_leave_the_whole_record(detector: Detector, taller: Det
     taller.trend().verdict == detector.trend().verdict
   }
 
-  claim taller.projection(limit) == detector.projection(limit)
+  claim (taller.projection(limit) is none) == (detector.projection(limit) is none)
+  claim if leak.current_floor(taller.views()) == leak.current_floor(detector.views()) {
+    taller.projection(limit) == detector.projection(limit)
+  }
+
+  claim if detector.projection(limit) is some(:expected(before))
+      and taller.projection(limit) is some(:expected(after)) {
+    after == before
+  }
 
   first = Grid { start: detector.start(), width: detector.settings.block }
   only_times_decide_the_width(

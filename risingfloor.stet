@@ -140,7 +140,8 @@ pub fn Detector.projection(self, limit: Int) -> Projection? {
   spec judged = @finished_floors()
   claim (result is not none) == pairs.passes_test(judged, @settings.significance)
   claim if result is some(found) {
-    (found is :reached) == (judged[judged.size - 1].value >= limit)
+    leak.current_floor(@views()) is some(current)
+      and (found is :reached) == (judged[judged.size - 1].value >= limit or current.value >= limit)
   }
 
   claim if result is some(:expected(range)) {
@@ -150,7 +151,9 @@ pub fn Detector.projection(self, limit: Int) -> Projection? {
   whole = trend.judge(@finished_floors(), @settings.significance, @settings.tolerance_per_hour)
   if whole.verdict != :climbing { return none }
   rate = whole.slope else panic("floors that climb have a slope")
-  projection.project(@finished_floors(), rate, limit)
+  floors = @finished_floors()
+  current = leak.current_floor(@recent) else panic("a finished block has a current floor")
+  projection.project(floors, rate, floors[floors.size - 1], current, limit)
 }
 
 // Returns the leak that is going on now, or none if no view's newest floors show one. Unlike the
@@ -185,7 +188,7 @@ pub fn Detector.leak_projection(self, limit: Int) -> Projection? {
 
   stretch = try leak.strongest_stretch(@recent, @settings.tolerance_per_hour, @dismissal)
   current = leak.current_floor(@recent) else panic("a leak has a current floor")
-  projection.project_from(current, stretch.floors, stretch.slope, limit)
+  projection.project(stretch.floors, stretch.slope, current, current, limit)
 }
 
 // When the current record began.
