@@ -316,3 +316,30 @@ test "one step over the limit gets no projection, since there's no significant c
   detector = watch(199, hour => if hour < 50 { 1000 } else { 5000 })
   expect detector.projection(2000) is none and detector.leak_projection(2000) is none
 }
+
+fn range_of_hours(earliest: F64, likely: Int, latest: Int) -> Projection {
+  :expected(Range {
+    earliest: at_hour(0) + ((earliest * 60.0).to_int() else panic("it's a whole minute")) * 1m,
+    likely: at_hour(likely),
+    latest: at_hour(latest),
+  })
+}
+
+test "a limit that's just over the current floor may be reached at once" {
+  expect watch(10_100, slow_climb_then_jump).projection(50_001)
+    == range_of_hours(10_100.0, 50_001, 50_001)
+}
+
+test "a jump that only the narrow views show brings both earliest times forward" {
+  (last_hour, expected) = each(
+    (8250, due_at(19_000)),
+    (8251, range_of_hours(9000.0, 19_000, 19_000)),
+    (8500, range_of_hours(9000.0, 19_000, 19_000)),
+    (8999, range_of_hours(9000.0, 19_000, 19_000)),
+    (9001, Projection.reached),
+  )
+
+  detector = watch(last_hour, hour => 100 * hour + (if hour >= 8250 { 1_000_000 } else { 0 }))
+  expect detector.projection(1_900_000) == expected
+  expect detector.leak_projection(1_900_000) == expected
+}
