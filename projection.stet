@@ -68,7 +68,7 @@ fn widen_to_recent_pace(rate: Slope, floors: [Reading]) -> Slope {
 }
 
 // When a line of this slope reaches the limit, if half the floors are above it and half below.
-fn crossing(floors: [Reading], per_hour: F64, limit: Int) -> Moment {
+pub fn crossing(floors: [Reading], per_hour: F64, limit: Int) -> Moment {
   proved require not floors.is_empty()
 
   if per_hour <= 0.0 { return end_of_calendar }

@@ -3,6 +3,7 @@
 
 import ./leak { last_finished, shows_leak }
 import ./pairs { is_significant, passes_test, rising_pairs }
+import ./projection { crossing }
 import ./record { Grid, MaxBlocks, Width, are_floors_of, block_of, doubled_to_fit, used_blocks }
 import ./risingfloor { Detector, Reading, Significance, Tolerance, Trend }
 import ./slope { are_in_order, median_slope, never_rise }
@@ -206,6 +207,23 @@ pub proof fn no_time_is_left_at_the_limit(detector: Detector, limit: Int) {
   require leak.current_floor(detector.views()) is some(current) and current.value >= limit
   claim detector.projection(limit) is not some(:expected(_))
   claim detector.leak_projection(limit) is not some(:expected(_))
+}
+
+// However old the floors that a range is drawn from, it allows for where the floor is now.
+pub proof fn no_range_overlooks_the_current_floor(
+  detector: Detector,
+  current: Reading,
+  limit: Int,
+) {
+  require leak.current_floor(detector.views()) == current
+  claim if detector.projection(limit) is some(:expected(range)) {
+    detector.trend().slope is some(rate) and range.earliest <= crossing([current], rate.high, limit)
+  }
+
+  claim if detector.leak_projection(limit) is some(:expected(range)) {
+    detector.current_leak() is some(found)
+      and range.earliest <= crossing([current], found.slope.high, limit)
+  }
 }
 
 // A claim can't make a call that edits its argument, so this makes it on a copy.

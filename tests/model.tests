@@ -112,7 +112,13 @@ fn changed_rates(floors: [Reading], median: Fraction) -> List<Fraction> {
 }
 
 // Returns the earliest, likely and latest times.
-fn plain_times(floors: [Reading], rates: Rates, changed: [Fraction], limit: Int) -> [Moment; 3] {
+fn plain_times(
+  floors: [Reading],
+  rates: Rates,
+  changed: [Fraction],
+  current: Reading,
+  limit: Int,
+) -> [Moment; 3] {
   likely = plain_time(floors, rates.median, limit)
   newest = floors.last_items(1)
   var times: List<Moment> = [likely]
@@ -123,7 +129,7 @@ fn plain_times(floors: [Reading], rates: Rates, changed: [Fraction], limit: Int)
   for rate in changed { times.push(plain_time(newest, rate, limit)) }
 
   times.sort()
-  [times[0], likely, times[times.size - 1]]
+  [min(times[0], plain_time([current], rates.high, limit)), likely, times[times.size - 1]]
 }
 
 // Small numbers are as likely as large ones, so that there are ties as well as huge values.
@@ -204,7 +210,7 @@ test "the projected times agree with exact fractions" (seed: Int) {
     limit = max(newest.value, current.value).checked_add(1 + rng.below(1 << bits)) else break
     some(:expected(range)) = detector.projection(limit) else panic("the limit is still ahead")
     found = [range.earliest, range.likely, range.latest]
-    for index, time in plain_times(floors, rates, changed, limit) {
+    for index, time in plain_times(floors, rates, changed, current, limit) {
       allowed = 1us + (time - floors[0].at) / 1_000_000_000_000
       expect time - allowed <= found[index] <= time + allowed
     }
@@ -347,7 +353,7 @@ fn expect_leak(detector: Detector, modeled: PlainLeak?, edit rng: random.Rng) {
     limit = current.value + 1 + rng.below(1 << bits)
     some(:expected(range)) = detector.leak_projection(limit) else panic("the limit is still ahead")
     found = [range.earliest, range.likely, range.latest]
-    for index, time in plain_times(floors, rates, changed, limit) {
+    for index, time in plain_times(floors, rates, changed, current, limit) {
       allowed = 1us + (time - floors[0].at) / 1_000_000_000_000
       expect (found[index] - max(time, current.at)).abs() <= allowed
     }

@@ -2,7 +2,7 @@
 // whatever the floor did before it took up its present pace.
 
 import random
-import risingfloor { Detector, Settings, Significance, end_of_calendar }
+import risingfloor { Detector, Projection, Reading, Settings, Significance, end_of_calendar }
 
 const start = Moment.epoch()
 
@@ -128,4 +128,47 @@ fn leak_ends_on_line(detector: Detector, line: Line) -> Bool {
   line.per_minute > 0 and floors.all(floor => {
     floor.value == line.value + line.per_minute * ((floor.at - start) / 1m - line.minute)
   })
+}
+
+// A long climb whose last readings are off its line, too recently for a wide block to show it.
+// Returns it with its current floor, which is its last reading but one.
+fn draw_late_surprise(edit rng: random.Rng) -> (Detector, Reading) {
+  var detector = Detector.new(start, Settings { block: 1h, tolerance_per_hour: 0.0 })
+  hours = rng.between(20, 1000)
+  pace = 1 + rng.below(1 << rng.below(16))
+  scatter = rng.below(2) * rng.below(2 * pace)
+  surprise_at = hours - 1 - rng.below(1 << rng.below(6))
+  jump = 100 * draw_rate(edit rng)
+  extra_pace = rng.below(2) * draw_rate(edit rng)
+  readings = List.filled_by(hours, hour => {
+    surprise = if hour < surprise_at { 0 } else { jump + extra_pace * (hour - surprise_at) }
+    value = pace * hour + surprise + rng.between(0, scatter)
+    Reading { at: start + hour * 1h + rng.below(60) * 1m, value }
+  })
+
+  for reading in readings { detector.add(reading.at, reading.value) }
+  (detector, readings[hours - 2])
+}
+
+// The earliest time is no later than when a line from the floor meets the limit, but for rounding.
+fn expect_in_time(found: Projection?, floor: Reading, per_hour: F64, limit: Int) {
+  some(:expected(range)) = found else return
+  expect floor.value < limit
+  expect (range.earliest - 1us - floor.at).float_seconds()
+    <= F64(limit - floor.value) / per_hour * 3600.0 * (1.0 + 1e-12)
+}
+
+test "no range leaves more time than the current floor has at the slope's high bound" (seed: Int) {
+  var rng = random.new(seed)
+  (detector, current) = draw_late_surprise(edit rng)
+  for bits in 0..=40 by 8 {
+    limit = current.value + rng.below(1 << bits)
+    if detector.trend().slope is some(rate) {
+      expect_in_time(detector.projection(limit), current, rate.high, limit)
+    }
+
+    if detector.current_leak() is some(leak) {
+      expect_in_time(detector.leak_projection(limit), current, leak.slope.high, limit)
+    }
+  }
 }
