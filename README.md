@@ -120,7 +120,7 @@ The values of the slopes and of the projected times are only tested, so a rule h
 
 **Peaks**
 - Raising readings that aren't floors, in the whole record or in a view, changes no answer.
-- Raising readings that are floors only in a view doesn't change the whole record's slope, or whether it's climbing. It can make that record's projection `:reached` by changing the current floor, and changes nothing else of it. It can also change the current leak, and so move the verdict between level and undecided.
+- Raising readings that are floors only in a view doesn't change the whole record's slope, or whether it's climbing. By changing the current floor, it can change that record's `earliest` time or make its projection `:reached`, but it changes nothing else of that projection. It can also change the current leak, and so move the verdict between level and undecided.
 - If the readings never go under a flat baseline, and come back to it in each finished block of the whole record, no peaks can make the verdict climbing.
 - If they never go under a baseline that's flat or takes one step, and come back to it in each finished block of the first width, no peaks can make a current leak.
 
@@ -140,6 +140,7 @@ The values of the slopes and of the projected times are only tested, so a rule h
 - `projection` gives an answer exactly when the verdict is climbing, and `leak_projection` exactly when there's a current leak. Otherwise they give none, **even if the floor is over the limit,** so check your readings against the limit yourself.
 - Neither says that there's time left when the current floor is at the limit or over it. That's exactly when an answer is `:reached`, except that one from `projection` is also `:reached` when the whole record's newest finished floor is there. That floor can be weeks old.
 - Any other answer has its three times in order. None is before the whole record's newest finished floor for `projection`, or the current floor for `leak_projection`.
+- `earliest` is never later than when a line from the current floor meets the limit, at the high bound of that projection's slope. Working out where a line meets the limit is only tested.
 
 **Dismissing**
 - Dismissing changes no floor. Nor does it change the whole record's slope, its projection, or whether it's climbing.

@@ -37,8 +37,11 @@ pub fn project(
   newest = floors[floors.size - 1]
   pace = widen_to_recent_pace(rate, floors)
   likely = crossing(floors, rate.median, limit)
-  earliest = min(crossing(floors, rate.high, limit), crossing([newest], pace.high, limit))
   latest = max(crossing(floors, rate.low, limit), crossing([newest], pace.low, limit))
+  var earliest = min(crossing(floors, rate.high, limit), crossing([newest], pace.high, limit))
+
+  // Wide blocks are slow to show a jump.
+  earliest = min(earliest, crossing([current], rate.high, limit))
 
   // The floor was still under the limit then, whatever a line says.
   middle = max(likely, since.at)

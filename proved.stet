@@ -31,7 +31,7 @@ pub proof fn peaks_alone_never_climb(detector: Detector, baseline: Int, limit: I
 
 // However the whole record's floors scatter or drift, raising any of the other readings changes
 // nothing that it says. Some of those may be a view's floors, and so begin or end a current leak,
-// or take the current floor to the limit.
+// or move the current floor, and with it the earliest time or whether the limit is reached.
 pub proof fn taller_peaks_leave_the_whole_record(detector: Detector, taller: Detector, limit: Int) {
   require began_alike(detector, taller), are_raised(taller.readings(), detector.readings())
   require every floor in detector.floors() { taller.readings().has(floor) }
@@ -49,7 +49,7 @@ pub proof fn taller_peaks_leave_the_whole_record(detector: Detector, taller: Det
 
   claim if detector.projection(limit) is some(:expected(before))
       and taller.projection(limit) is some(:expected(after)) {
-    after == before
+    after.likely == before.likely and after.latest == before.latest
   }
 
   first = Grid { start: detector.start(), width: detector.settings.block }
