@@ -343,3 +343,19 @@ test "a jump that only the narrow views show brings both earliest times forward"
   expect detector.projection(1_900_000) == expected
   expect detector.leak_projection(1_900_000) == expected
 }
+
+fn speed_up(hour: Int) -> Int {
+  if hour <= 40 { 500 * hour } else { 20_000 + 1000 * (hour - 40) + hour % 2 * 500 }
+}
+
+test "eight floors that each rise bring the earliest time forward, at their own pace" {
+  detector = watch(48, speed_up)
+  expect detector.projection(120_000) == range_of_hours(139.5, 240, 240)
+  expect detector.leak_projection(120_000) == range_of_hours(139.5, 240, 240)
+}
+
+test "a tie among the last eight floors leaves their pace out" {
+  detector = watch(48, hour => speed_up(if hour == 44 { 43 } else { hour }))
+  expect detector.projection(120_000) == range_of_hours(232.0, 240, 240)
+  expect detector.leak_projection(120_000) == range_of_hours(232.0, 240, 240)
+}
