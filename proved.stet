@@ -5,7 +5,7 @@ import ./leak { last_finished, shows_leak }
 import ./pairs { is_significant, passes_test, rising_pairs }
 import ./projection { crossing }
 import ./record { Grid, MaxBlocks, Width, are_floors_of, block_of, doubled_to_fit, used_blocks }
-import ./risingfloor { Detector, Reading, Significance, Tolerance, Trend }
+import ./risingfloor { Detector, Range, Reading, Significance, Tolerance, Trend }
 import ./slope { are_in_order, median_slope, never_rise }
 import ./steepness { each_rises_faster, every_pair_rises_faster, steep_pairs_give_a_steep_slope }
 import ./trend { ends_on_highest }
@@ -223,6 +223,25 @@ pub proof fn no_range_overlooks_the_current_floor(
   claim if detector.leak_projection(limit) is some(:expected(range)) {
     detector.current_leak() is some(found)
       and range.earliest <= crossing([current], found.slope.high, limit)
+  }
+}
+
+// However slow the climb was before, a range allows for the pace of eight floors that keep rising.
+pub proof fn no_range_overlooks_a_rising_run(detector: Detector, limit: Int) {
+  claim if detector.projection(limit) is some(:expected(range)) {
+    allows_for_last_eight(range, detector.finished_floors(), limit)
+  }
+
+  claim if detector.leak_projection(limit) is some(:expected(range)) {
+    allows_for_last_eight(range, detector.views()[0].finished_floors(), limit)
+  }
+}
+
+spec fn allows_for_last_eight(range: Range, floors: [Reading], limit: Int) -> Bool {
+  if floors.size < 8 { return true }
+  run = floors[floors.size - 8..]
+  if keep_rising(run) {
+    range.earliest <= crossing([run[7]], median_slope(run), limit)
   }
 }
 

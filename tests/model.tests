@@ -111,12 +111,21 @@ fn changed_rates(floors: [Reading], median: Fraction) -> List<Fraction> {
   changed
 }
 
+// When a line from the last of eight floors that each rise meets the limit, at their median slope.
+fn plain_run_time(finished: [Reading], limit: Int) -> Moment {
+  run = finished.last_items(8)
+  steps = steps_of(run)
+  if run.size < 8 or steps.any(step => step.change <= 0) { return end_of_calendar }
+  plain_time(run.last_items(1), median_of(steps.map(step => step.rate())), limit)
+}
+
 // Returns the earliest, likely and latest times.
 fn plain_times(
   floors: [Reading],
   rates: Rates,
   changed: [Fraction],
   current: Reading,
+  finished: [Reading],
   limit: Int,
 ) -> [Moment; 3] {
   likely = plain_time(floors, rates.median, limit)
@@ -129,7 +138,8 @@ fn plain_times(
   for rate in changed { times.push(plain_time(newest, rate, limit)) }
 
   times.sort()
-  [min(times[0], plain_time([current], rates.high, limit)), likely, times[times.size - 1]]
+  from_latest = min(plain_time([current], rates.high, limit), plain_run_time(finished, limit))
+  [min(times[0], from_latest), likely, times[times.size - 1]]
 }
 
 // Small numbers are as likely as large ones, so that there are ties as well as huge values.
@@ -210,7 +220,7 @@ test "the projected times agree with exact fractions" (seed: Int) {
     limit = max(newest.value, current.value).checked_add(1 + rng.below(1 << bits)) else break
     some(:expected(range)) = detector.projection(limit) else panic("the limit is still ahead")
     found = [range.earliest, range.likely, range.latest]
-    for index, time in plain_times(floors, rates, changed, current, limit) {
+    for index, time in plain_times(floors, rates, changed, current, floors, limit) {
       allowed = 1us + (time - floors[0].at) / 1_000_000_000_000
       expect time - allowed <= found[index] <= time + allowed
     }
@@ -347,13 +357,14 @@ fn expect_leak(detector: Detector, modeled: PlainLeak?, edit rng: random.Rng) {
   expect detector.trend().verdict != :level
 
   current = current_floor(detector)
+  narrowest = detector.views()[0].finished_floors()
   changed = changed_rates(floors, rates.median)
   expect detector.leak_projection(current.value) == :reached
   for bits in 0..=60 by 10 {
     limit = current.value + 1 + rng.below(1 << bits)
     some(:expected(range)) = detector.leak_projection(limit) else panic("the limit is still ahead")
     found = [range.earliest, range.likely, range.latest]
-    for index, time in plain_times(floors, rates, changed, current, limit) {
+    for index, time in plain_times(floors, rates, changed, current, narrowest, limit) {
       allowed = 1us + (time - floors[0].at) / 1_000_000_000_000
       expect (found[index] - max(time, current.at)).abs() <= allowed
     }

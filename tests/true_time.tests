@@ -172,3 +172,24 @@ test "no range leaves more time than the current floor has at the slope's high b
     }
   }
 }
+
+// The floors zigzag around the new pace, so that its bounds may not rule out the old one.
+test "the earliest time isn't late after any speed-up, once eight floors rise at the new pace" (
+  seed: Int,
+) {
+  var rng = random.new(seed)
+  var detector = Detector.new(start, Settings { block: 1h, tolerance_per_hour: 0.0 })
+  turn = rng.between(20, 55)
+  pace = rng.between(2, 1 << 16)
+  at_first = rng.between(1, pace)
+  zigzag = rng.below(pace)
+  for hour in 0..=turn + 8 {
+    after = pace * (hour - turn) + hour % 2 * zigzag
+    detector.add(start + hour * 1h, if hour < turn { at_first * (hour - turn) } else { after })
+  }
+
+  hours = 9 + rng.below(1 << rng.below(16))
+  for found in [detector.projection(pace * hours), detector.leak_projection(pace * hours)] {
+    expect found is some(:expected(range)) and range.earliest <= start + (turn + hours) * 1h + 1s
+  }
+}
