@@ -43,6 +43,7 @@
 - `likely` is on the line with the median of all the slopes. After a change of pace, only the range widens.
 - The projected range covers the lines at the slope's two bounds, drawn both through the middle of the floors and from the newest finished one.
 - If the bounds of the last 8, 16, 32, … finished floors, at 1 in 1,000, rule out the median slope, the range also covers the lines from the newest of them at those bounds.
+- If the last eight finished floors each rise from the one before, the earliest time is no later than when a line from the newest of them meets the limit, at their median slope. Those are the whole record's eight for its projection, and the narrowest view's for the leak's, even if they're dismissed. Fewer than eight don't count.
 - A floor that only a view holds can change the whole record's earliest time, or make its projection `:reached`. It changes nothing else of that projection.
 - A projected time may already have passed, which means any moment now. One that's beyond the calendar, or never, is given as `end_of_calendar`.
 
@@ -52,7 +53,7 @@
 - A stretch is the last 16, 24 or 32 finished floors of one view. Its slope is always bounded at 1 in 1,000.
 - A stretch shows a leak when its slope's low bound and the median slope of each of its halves are above the tolerance, and the current floor is above the median of its values. Slopes are compared with the tolerance just as they're reported, so a pace that's within rounding of it can go either way.
 - The current leak is the stretch with the highest low bound, of those that show one and aren't passed over. A bound within a trillionth of the highest is tied with it. A tie goes to the stretch whose first floor is earliest, and then to the narrower.
-- Its projection is given exactly when there's a current leak, and is `:reached` exactly when the current floor is at the limit or over it. Otherwise the times come from the stretch's floors, but for rule 16, and any before the current floor's becomes that time.
+- Its projection is given exactly when there's a current leak, and is `:reached` exactly when the current floor is at the limit or over it. Otherwise the times come from the stretch's floors, though the narrowest view's can bring the earliest forward, and any before the current floor's becomes that time.
 - Adding a reading in order takes under a microsecond.
 
 ### Dismissing

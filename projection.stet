@@ -3,7 +3,7 @@
 must not panic
 
 import ./record { Reading }
-import ./slope { Slope, estimate, hours, median, rise, rounding }
+import ./slope { Slope, estimate, hours, median, median_slope, rise, rounding }
 
 // A time here may already have passed, which means any moment now. One that would be beyond the
 // calendar, or never, is `end_of_calendar`.
@@ -16,20 +16,22 @@ pub type Projection =
 // The last Moment that there is, some 18,000 years from now.
 pub const end_of_calendar: Moment = Moment.epoch() + (1 << 59) * 1us
 
-// The lines come from `floors`, which have to climb, so that `rate` has a low bound above zero. No
-// time is before the floor `since`. That may be weeks old, so `current` is the latest word on where
-// the floor is.
+// The lines come from `floors`, which have to climb, so that `rate` has a low bound above zero.
+// `finished` has the finished floors that show the latest pace, and no time is before the last of
+// them. That may be weeks old, so `current` is the latest word on where the floor is.
 pub fn project(
   floors: [Reading],
   rate: Slope,
-  since: Reading,
+  finished: [Reading],
   current: Reading,
   limit: Int,
 ) -> Projection {
-  proved require 1 <= floors.size <= 1024
-  claim (result is :reached) == (since.value >= limit or current.value >= limit)
-  claim if result is :expected(range) { since.at <= range.earliest <= range.likely <= range.latest }
+  proved require 1 <= floors.size <= 1024, not finished.is_empty()
+  spec last = finished[finished.size - 1]
+  claim (result is :reached) == (last.value >= limit or current.value >= limit)
+  claim if result is :expected(range) { last.at <= range.earliest <= range.likely <= range.latest }
 
+  since = finished[finished.size - 1]
   if since.value >= limit or current.value >= limit { return :reached }
 
   // A line through all the floors resists a stray one, but lags if the leak has changed its pace.
@@ -42,6 +44,12 @@ pub fn project(
 
   // Wide blocks are slow to show a jump.
   earliest = min(earliest, crossing([current], rate.high, limit))
+
+  // A little scatter keeps the recent bounds from ruling out the old pace, after a modest speed-up.
+  run = finished.last_items(8)
+  if run.size == 8 and every i in 1..8 { run[i - 1].value < run[i].value } {
+    earliest = min(earliest, crossing([since], median_slope(run), limit))
+  }
 
   // The floor was still under the limit then, whatever a line says.
   middle = max(likely, since.at)

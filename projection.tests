@@ -4,8 +4,7 @@ const ten_an_hour = Slope { low: 5.0, median: 10.0, high: 20.0 }
 
 // The newest of the floors is also the current one.
 fn project_alone(floors: [Reading], limit: Int) -> Projection {
-  newest = floors[floors.size - 1]
-  project(floors, ten_an_hour, newest, newest, limit)
+  project(floors, ten_an_hour, floors, floors[floors.size - 1], limit)
 }
 
 fn range_of_hours(earliest: Int, likely: Int, latest: Int) -> Projection {

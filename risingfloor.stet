@@ -151,9 +151,8 @@ pub fn Detector.projection(self, limit: Int) -> Projection? {
   whole = trend.judge(@finished_floors(), @settings.significance, @settings.tolerance_per_hour)
   if whole.verdict != :climbing { return none }
   rate = whole.slope else panic("floors that climb have a slope")
-  floors = @finished_floors()
   current = leak.current_floor(@recent) else panic("a finished block has a current floor")
-  projection.project(floors, rate, floors[floors.size - 1], current, limit)
+  projection.project(@finished_floors(), rate, @finished_floors(), current, limit)
 }
 
 // Returns the leak that is going on now, or none if no view's newest floors show one. Unlike the
@@ -188,7 +187,7 @@ pub fn Detector.leak_projection(self, limit: Int) -> Projection? {
 
   stretch = try leak.strongest_stretch(@recent, @settings.tolerance_per_hour, @dismissal)
   current = leak.current_floor(@recent) else panic("a leak has a current floor")
-  projection.project(stretch.floors, stretch.slope, current, current, limit)
+  projection.project(stretch.floors, stretch.slope, @recent[0].finished_floors(), current, limit)
 }
 
 // When the current record began.

@@ -100,7 +100,11 @@ test "a leak that keeps its pace keeps a narrow range" {
   for _ in 0..200 {
     detector = watch_a_change(1000, 1000, rng.between(49, 64), edit rng)
     some(:expected(range)) = detector.projection(48_000) else continue
-    if range.latest - range.earliest < 4h { narrow += 1 }
+
+    // Eight floors give a rougher pace than all of them do, and only the earliest time heeds it.
+    run = detector.finished_floors().last_items(8)
+    widest = if every i in 1..8 { run[i - 1].value < run[i].value } { 8h } else { 4h }
+    if range.latest - range.earliest < widest and range.latest - range.likely < 4h { narrow += 1 }
   }
 
   expect narrow >= 196
