@@ -66,7 +66,7 @@ A *stretch* is the last 16, 24 or 32 finished floors of one view. It shows a lea
 - Its older half and its newer half each have a median slope above the tolerance.
 - The current floor is above the median of its values.
 
-Of those that aren't dismissed, the current leak is the one with the highest low bound. Bounds that differ only by rounding are tied, and a tie goes to the stretch that begins earliest, and then to the narrower. Its projection is `:reached` when the current floor is at the limit. Otherwise the times come from the stretch's floors, and none is before the current floor's.
+Of those that aren't dismissed, the current leak is the one with the highest low bound. Bounds that differ only by rounding are tied, and a tie goes to the stretch that begins earliest, and then to the narrower. Its projection is `:reached` when the current floor is at the limit. Otherwise the times come from the stretch's floors, though the narrowest view's can bring `earliest` forward, and none is before the current floor's.
 
 A clean leak after a flat past is found in 12 blocks. If it stops and the memory isn't given back, the wider views go on reporting it for about as long again as it ran, unless you dismiss it.
 
@@ -105,8 +105,32 @@ The newest block is never judged, since its trough may be yet to come. The other
 - **Each look is another chance of a false alarm.** Asked after every block of a record that grew to 4,096 first widths, about 1 healthy detector in 20 said climbing at some point with the default significance. It was 1 in 3 with `:one_in_100`.
 - **Undecided isn't an alarm.** With 64 blocks, about 3 looks in 100 at a healthy, noisy floor see what may be the start of a climb, and are undecided at any tolerance.
 - **The whole record votes.** A leak that begins late in a long record takes a good part of that record's age to be called climbing. It isn't seen at all for up to two blocks, which is weeks in a record that's a year old. And a climb that has ended goes on being called climbing. To know what's happening now, ask for `current_leak`.
-- **Plan by `earliest`.** `likely` follows all the floors of the whole record, or of the leak's stretch, so it's too late for a leak that began or sped up partway through them. The range widens to cover a new pace once eight or more of those floors show it through their scatter, and until then it can miss too. With wide blocks, that can take weeks or months. If they show that the climb has slowed and may have stopped, `latest` is `end_of_calendar`.
+- **Plan by `earliest`.** `likely` follows all the floors of the whole record, or of the leak's stretch, so it's too late for a leak that began or sped up partway through them. The range widens toward a new pace once eight or more floors show it through their scatter, but it can miss too, as the next section measures. With wide blocks, that can take weeks or months. If they show that the climb has slowed and may have stopped, `latest` is `end_of_calendar`.
 - **The projection is of the floor,** and assumes a straight line. The peaks reach the limit sooner, so leave room for them.
+
+## How late `earliest` can be
+`earliest` is no later than when either of these lines meets the limit:
+- One from the current floor, at the high bound of that projection's slope.
+- If the last eight finished floors each rise from the one before, one from the newest of them at their median slope. Those are the whole record's eight for `projection`, and the narrowest view's for `leak_projection`.
+
+**It's still often late just after a modest speed-up.** Eight floors give only a rough pace, and one tie or dip among them leaves it out. In test/speed_ups.stet, a floor in blocks of an hour speeds up to 1,000 an hour at hour 40, and meets the limit at hour 140. The table says in how many of 1,000 trials `earliest` was over an hour late, and by how much in the median and the worst of those.
+
+| Scatter | Pace at first | Asked at hour | `projection` | `leak_projection` |
+|-|-|-|-|-|
+| ±400 | 500 | 48 | 24, by 3 h, at worst 10 h | 235, by 4 h, at worst 12 h |
+| ±400 | 500 | 56 | 0 | 0 |
+| ±400 | 700 | 48 | 224, by 3 h, at worst 10 h | 354, by 3 h, at worst 11 h |
+| ±400 | 700 | 56 | 0 | 0 |
+| ±400 | 900 | 48 | 361, by 3 h, at worst 9 h | 322, by 3 h, at worst 8 h |
+| ±400 | 900 | 56 | 18, by 2 h, at worst 7 h | 15, by 1 h, at worst 3 h |
+| ±1,000 | 500 | 48 | 693, by 71 h, at worst 84 h | 703, by 14 h, at worst 75 h |
+| ±1,000 | 500 | 56 | 0 | 0 |
+| ±1,000 | 700 | 48 | 722, by 32 h, at worst 38 h | 656, by 22 h, at worst 34 h |
+| ±1,000 | 700 | 56 | 0 | 51, by 2 h, at worst 5 h |
+| ±1,000 | 900 | 48 | 776, by 7 h, at worst 10 h | 688, by 5 h, at worst 9 h |
+| ±1,000 | 900 | 56 | 688, by 6 h, at worst 8 h | 165, by 2 h, at worst 6 h |
+
+So eight blocks after the change, floors that scatter by less than they rise gave a late time in up to about 1 trial in 3, typically by 3 or 4 hours of the 92 that were left. With more scatter it was about 7 in 10, and by up to 84 hours. Leave a margin, and ask again as blocks finish.
 
 ## What's proved
 The values of the slopes and of the projected times are only tested, so a rule here that uses a slope takes it as it was worked out. And these rules are about the readings that you gave. They don't protect you from a block that missed its trough, or from readings dated in the future.
@@ -140,7 +164,7 @@ The values of the slopes and of the projected times are only tested, so a rule h
 - `projection` gives an answer exactly when the verdict is climbing, and `leak_projection` exactly when there's a current leak. Otherwise they give none, **even if the floor is over the limit,** so check your readings against the limit yourself.
 - Neither says that there's time left when the current floor is at the limit or over it. That's exactly when an answer is `:reached`, except that one from `projection` is also `:reached` when the whole record's newest finished floor is there. That floor can be weeks old.
 - Any other answer has its three times in order. None is before the whole record's newest finished floor for `projection`, or the current floor for `leak_projection`.
-- `earliest` is never later than when a line from the current floor meets the limit, at the high bound of that projection's slope. Working out where a line meets the limit is only tested.
+- `earliest` is never later than when a line from the current floor meets the limit, at the high bound of that projection's slope. Nor is it later than the line from the last eight finished floors, if they each rise. Working out where a line meets the limit is only tested.
 
 **Dismissing**
 - Dismissing changes no floor. Nor does it change the whole record's slope, its projection, or whether it's climbing.
@@ -153,7 +177,7 @@ The values of the slopes and of the projected times are only tested, so a rule h
 
 ## What's only tested
 - The slope and its bounds, and the projected times themselves, which are worked out in floats. tests/model.tests compares them with a model in exact fractions, on drawn records of up to 32 floors at uneven times. Slopes have to agree to 14 digits of their bounds, and times to a microsecond plus a trillionth of the time since the first floor. It does the same for the current leak and its projection, with and without a dismissal.
-- That the range holds the true time when the last eight finished floors are in a straight line, after any past, and nearly always when they scatter by less than they rise. For the current leak, the first of those is tested, of its stretch's last eight. See tests/true_time.tests.
+- That the range holds the true time when the last eight finished floors are in a straight line, after any past. For the current leak, those are its stretch's last eight. See tests/true_time.tests. With scatter it can miss, as measured above.
 - The rates of false alarms, and how soon a leak is found or let go.
 - That a leak which begins late in a record is called climbing in the end. For its first ten blocks or so, it can be called level whenever the newest finished floor isn't a new high: under an older high, after a dip, or between the steps of a staircase. Heavy scatter or long steps make that last longer.
 - That the test's threshold gives the chance that it names. It's compared with the exact chance for up to 64 blocks, which assumes floors that scatter independently.

@@ -80,7 +80,7 @@ fn watch_a_change(at_first: Int, scatter: Int, hours: Int, edit rng: random.Rng)
   detector
 }
 
-test "the range nearly always holds the true time, when a floor that scatters changes its pace" {
+test "the range nearly always holds the true time, after a large change in a scattered floor's pace" {
   at_first = each(0, 100, 5000)
   scatter = each(10, 100, 400)
   var rng = random.new(1), projected = 0, missed = 0
