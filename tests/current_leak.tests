@@ -359,3 +359,27 @@ test "a tie among the last eight floors leaves their pace out" {
   expect detector.projection(120_000) == range_of_hours(232.0, 240, 240)
   expect detector.leak_projection(120_000) == range_of_hours(232.0, 240, 240)
 }
+
+fn uneven_late_leak(hour: Int) -> Int {
+  if hour <= 8760 { 1000 } else { 1000 + 100 * (hour - 8760) + hour % 2 * 500 }
+}
+
+test "a dismissal that's dated ahead hides a leak, but doesn't get it called level" {
+  var detector = watch(8800, uneven_late_leak)
+  detector.dismiss_before(at_hour(9760))
+  expect detector.current_leak() is none and detector.leak_projection(20_000) is none
+  expect detector.trend().verdict == :undecided
+
+  detector.dismiss_before(at_hour(8801))
+  expect detector.current_leak() is none and detector.trend().verdict == :undecided
+
+  // That's in the newest reading's own block.
+  detector.dismiss_before(at_hour(8801) - 1m)
+  expect detector.current_leak() is none and detector.trend().verdict == :level
+}
+
+test "a flat floor is level under a dismissal that's dated ahead" {
+  var detector = watch(8800, _ => 1000)
+  detector.dismiss_before(at_hour(9760))
+  expect detector.trend().verdict == :level
+}
