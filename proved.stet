@@ -290,6 +290,13 @@ pub proof fn a_leak_is_there_without_the_dismissal(detector: Detector, undismiss
   }
 }
 
+// Nobody can have dealt with a climb in a block that the readings haven't reached.
+pub proof fn a_dismissal_ahead_leaves_the_verdict(detector: Detector, undismissed: Detector) {
+  require began_alike(detector, undismissed), detector.readings() == undismissed.readings()
+  require detector.is_dismissed_ahead(), undismissed.dismissed_before() is none
+  claim identical(detector.trend(), undismissed.trend())
+}
+
 // Moving a dismissal back is left out, since it's meant to bring back a stronger stretch.
 pub proof fn dismissing_spares_a_later_leak(detector: Detector, at: Moment, limit: Int) {
   require dismisses_no_less(at, detector)

@@ -232,3 +232,11 @@ pub fn Detector.views(self) -> [View] {
 
 // Every reading that the current record has accepted. This is only for claims.
 pub spec fn Detector.readings(self) -> [Reading] { @record.readings }
+
+// The dismissal is in a later block of the first width than every reading. This is only for claims.
+pub spec fn Detector.is_dismissed_ahead(self) -> Bool {
+  first = Grid { start: @start(), width: @settings.block }
+  @dismissal is some(at) and every reading in @readings() {
+    record.block_of(reading, first) < record.block_of(Reading { at, value: 0 }, first)
+  }
+}

@@ -144,3 +144,27 @@ fn expect_later_leak_stays(before: Detector, after: Detector, at: Moment) {
     expect after.leak_projection(50_000) == before.leak_projection(50_000)
   }
 }
+
+// The leak is too young for the whole record to show, and too uneven for rule 10.
+test "a dismissal changes the verdict only once the readings have reached its block" (seed: Int) {
+  var rng = random.new(seed)
+  block = rng.between(1, 100) * 1m
+  start = Moment.epoch() + rng.between(-1, 1) * draw_size(edit rng, 50) * 1us
+  var plain = Detector.new(start, Settings { block, tolerance_per_hour: 10.0, max_blocks: 16 })
+  var dismissed = copy plain
+  began = rng.between(400, 600)
+  dismissed_block = began + rng.between(10, 50)
+  dismissed.dismiss_before(start + block * dismissed_block + block * rng.below(3) / 3)
+  pace = 100 * rng.below(4)
+  for index in 0..=dismissed_block {
+    at = start + block * index + block * rng.below(3) / 3
+    value = if index < began { 0 } else { pace * (index - began) + index % 2 * 400 }
+    plain.add(at, value)
+    dismissed.add(at, value)
+    if began <= index < dismissed_block { expect dismissed.trend() == plain.trend() }
+  }
+
+  // From then on, a leak that's dismissed no longer keeps these floors from being level.
+  floors = dismissed.finished_floors()
+  if floors.all(floor => floor.value == 0) { expect dismissed.trend().verdict == :level }
+}
