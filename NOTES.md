@@ -1,8 +1,7 @@
 # Notes
 
 ## Open questions
-1. **Should a dismissal be able to silence rule 10?** The ticket passes over every stretch that begins before the dismissal, but rule 10 promises a leak whenever the narrowest view's last 16 finished floors each rise faster than the tolerance. The ticket doesn't name that rule, so it's kept: those 16 floors are reported even if they're dismissed. So a steady leak that's mended and dismissed at once is reported for a block or two more, and a dismissal that's dated ahead doesn't hide a cache that fills steadily.
-2. **Does "that leak stays as it was" (rule 15) cover moving a dismissal back?** It can't, if giving the record's start is to undo a mistake: a stronger stretch that was dismissed has to come back, even though the leak that was being reported begins after the new time. So undoing wins, and rule 15 leaves that case out.
+None.
 
 ## Rules that must always hold
 1. Each stored floor is exactly the lowest reading in its block, however often blocks have been joined, and no block with a reading lacks a floor in the whole record.
@@ -21,6 +20,7 @@
 14. A dismissal never gets me a current leak where there would be none without it.
 15. If the current leak's stretch begins at or after the time that I give, that leak and its projection stay as they were, unless I'm moving a dismissal back to an earlier time.
 16. A range's earliest time is never later than when the current floor would reach the limit at the high bound of that projection's slope, but for rounding.
+17. A dismissal that's dated in a later block of the first width than every reading never changes the verdict.
 
 ## Other rules
 ### Readings and blocks
@@ -57,6 +57,7 @@
 - Adding a reading in order takes under a microsecond.
 
 ### Dismissing
-- A stretch whose first floor is earlier than the dismissal's time is passed over, and one whose first floor is exactly at that time still counts. The leak's projection follows, and so does the choice between level and undecided.
+- A stretch whose first floor is earlier than the dismissal's time is passed over, and one whose first floor is exactly at that time still counts. The leak's projection follows, and so does the choice between level and undecided, once there's a reading in the dismissal's block of the first width or a later one. That reading's block needn't be finished.
 - For rule 10, the narrowest view's last 16 finished floors aren't passed over while each rises from the one before faster than the tolerance.
+- Moving a dismissal back may bring back a stronger stretch, in place of the one that was being reported.
 - Any time is accepted, and replaces the one before, even if it's earlier. Giving the record's start undoes a dismissal, though that time is then the one in force. A restart forgets it.

@@ -91,11 +91,13 @@ Each dismissal replaces the one before, so `detector.dismiss_before(detector.sta
 
 **A dismissal doesn't hide an unbroken rise.** While the narrowest view's last 16 finished floors each rise from the one before faster than the tolerance, that stretch counts, whatever time you gave. So a steady leak that you mend and dismiss at once is reported for a block or two more. A dismissal that's dated ahead hides every other leak, until there are 16 finished floors from its date onward.
 
+**A dismissal that's dated ahead doesn't change the verdict.** While its time is in a later block of the first width than every reading, the verdict is what it would be with no dismissal. So it can be undecided for a leak that `current_leak` doesn't report. Once a reading reaches that block, the verdict heeds the dismissal too.
+
 ## Verdicts
 The newest block is never judged, since its trough may be yet to come. The other floors get the one-sided Mann-Kendall test, with a tied pair counted against a climb, and the slope is the median of all their pairs' slopes (Theil-Sen).
 
 - **Climbing:** the floors pass the test.
-- **Level:** they don't, the slope's high bound is within the tolerance, the newest of them isn't a new high, no run of floors that ends with it passes the test by itself, at `:one_in_1000`, and there's no current leak. A falling floor is level too.
+- **Level:** they don't, the slope's high bound is within the tolerance, the newest of them isn't a new high, no run of floors that ends with it passes the test by itself, at `:one_in_1000`, and there's no current leak, nor one that's hidden by a dismissal that's dated ahead. A falling floor is level too.
 - **Undecided:** anything else, including too few blocks.
 
 ## Getting a true answer
@@ -151,7 +153,7 @@ The values of the slopes and of the projected times are only tested, so a rule h
 **The verdict.** The floors here are the whole record's finished floors. In an old record, each may stand for days or weeks.
 - The verdict is climbing exactly when the floors pass the test, and level exactly as Verdicts says.
 - A trend's `blocks` and `pairs` are exactly those of the floors. It has a `slope` exactly when there are the 5, 6 or 8 floors that the significance needs, and until then it's undecided.
-- Floors that never rise are never climbing. Once there are enough of them they're level, unless there's a current leak.
+- Floors that never rise are never climbing. Once there are enough of them they're level, unless there's a current leak, or one that's hidden by a dismissal that's dated ahead.
 - If there are eight or more floors and each is above the one before, the verdict is climbing.
 - Floors that end on a new high, or with eight that keep rising, are never called level, whatever came before.
 
@@ -168,6 +170,7 @@ The values of the slopes and of the projected times are only tested, so a rule h
 
 **Dismissing**
 - Dismissing changes no floor. Nor does it change the whole record's slope, its projection, or whether it's climbing.
+- A dismissal in a later block of the first width than every reading never changes the verdict.
 - A dismissal never gives you a current leak where there would be none without it.
 - If the current leak's stretch begins at or after the time that you give, that leak and its projection stay as they were. The exception is moving a dismissal back, which can bring back a stronger stretch.
 - A dismissal replaces the one before, and stays in force as readings are added. One at the record's start gives the same leak, projection and trend as none.

@@ -38,7 +38,8 @@ pub proof fn taller_peaks_leave_the_whole_record(detector: Detector, taller: Det
   claim taller.floors() == detector.floors() and taller.block_width() == detector.block_width()
   claim identical(Trend { ..taller.trend(), verdict: detector.trend().verdict }, detector.trend())
   claim (taller.trend().verdict == :climbing) == (detector.trend().verdict == :climbing)
-  claim if (taller.current_leak() is none) == (detector.current_leak() is none) {
+  claim if (taller.current_leak() is none) == (detector.current_leak() is none)
+      and taller.hides_leak_ahead() == detector.hides_leak_ahead() {
     taller.trend().verdict == detector.trend().verdict
   }
 
@@ -119,7 +120,11 @@ pub proof fn floors_that_never_rise_are_level(detector: Detector) {
   require never_rise(floors), floors.size >= blocks_needed(detector.settings.significance)
 
   claim detector.trend().verdict
-    == if detector.current_leak() is none { :level } else { :undecided }
+    == if detector.current_leak() is none and not detector.hides_leak_ahead() {
+      :level
+    } else {
+      :undecided
+    }
 
   prove are_in_order(floors)
   a_verdict_needs_enough_blocks(detector)

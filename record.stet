@@ -118,7 +118,7 @@ pub fn lower_floor(
   }
 }
 
-fn Grid.block_at(self, at: Moment) -> Int { (at - @start) / @width }
+pub fn Grid.block_at(self, at: Moment) -> Int { (at - @start) / @width }
 
 // The earlier of two equal readings wins, so that the order of arrival doesn't matter.
 fn Reading.is_below(self, other: Reading) -> Bool {

@@ -104,7 +104,7 @@ pub fn Detector.restart(edit self, at: Moment) {
 // Dismisses the climb before `at`, so that a stretch which begins earlier is no longer a current
 // leak. Any time is accepted, and replaces the one before, so the record's start undoes a mistake.
 // The narrowest view's last 16 finished floors still count while each rises faster than the
-// tolerance.
+// tolerance. The verdict takes no notice while `at` is in a later block than every reading.
 pub fn Detector.dismiss_before(edit self, at: Moment) {
   claim identical(self, Detector { ..old self, dismissal: at })
 
@@ -115,7 +115,7 @@ pub fn Detector.dismiss_before(edit self, at: Moment) {
 pub fn Detector.dismissed_before(self) -> Moment? { @dismissal }
 
 // Tests the floors of the finished blocks for a steady climb. They aren't called level while
-// there's a current leak.
+// there's a current leak, or one that's hidden by a dismissal in a later block than every reading.
 pub fn Detector.trend(self) -> Trend {
   spec judged = @finished_floors()
   claim result.blocks == judged.size and pairs.are_pairs_of(result.pairs, judged)
@@ -124,14 +124,23 @@ pub fn Detector.trend(self) -> Trend {
   claim (result.verdict == :level)
     == (trend.is_within(result.slope, @settings.tolerance_per_hour)
       and trend.show_no_climb(judged, @settings.significance)
-      and @current_leak() is none)
+      and @current_leak() is none
+      and not @hides_leak_ahead())
 
   whole = trend.judge(@finished_floors(), @settings.significance, @settings.tolerance_per_hour)
-  if whole.verdict == :level and @current_leak() is not none {
-    return Trend { ..whole, verdict: :undecided }
-  }
+  if whole.verdict != :level { return whole }
+  leaking = leak.strongest_stretch(@recent, @settings.tolerance_per_hour, @reached_dismissal())
+  if leaking is none { whole } else { Trend { ..whole, verdict: :undecided } }
+}
 
-  whole
+// The dismissal, once there's a reading in its block of the first width or a later one.
+fn Detector.reached_dismissal(self) -> Moment? {
+  claim result == if @is_dismissed_ahead() { none } else { @dismissal }
+
+  at = try @dismissal
+  newest = try @recent[0].floors.last()
+  first_grid = Grid { start: @start(), width: @settings.block }
+  if first_grid.block_at(at) <= first_grid.block_at(newest.at) { at } else { none }
 }
 
 // Projects when the floor will reach `limit`, or returns none unless the verdict is climbing. The
@@ -239,4 +248,9 @@ pub spec fn Detector.is_dismissed_ahead(self) -> Bool {
   @dismissal is some(at) and every reading in @readings() {
     record.block_of(reading, first) < record.block_of(Reading { at, value: 0 }, first)
   }
+}
+
+// The dismissal is ahead, and there would be a current leak without it. This is only for claims.
+pub spec fn Detector.hides_leak_ahead(self) -> Bool {
+  @is_dismissed_ahead() and leak.any_leak(@views(), @settings.tolerance_per_hour, none)
 }
