@@ -102,6 +102,7 @@ The newest block is never judged, since its trough may be yet to come. The other
 
 ## Getting a true answer
 - **Let the readings see the troughs.** Take one just after each cleanup if you can. A block that misses the trough has garbage in its floor, and then more garbage looks like a leak. That includes a block that a pause in the readings cut short, and cleanups that get rarer as the peaks grow.
+- **Leave out a reading that failed,** and don't give a 0 or any other stand-in for it. The detector can't know that a reading is false, so a low one becomes the floor of every block that it's in. A few can hide a leak: with hourly readings, a 0 twice a day gets a real climb called level, with no current leak. A gap does no such harm, so long as each block that has readings still sees a trough.
 - **Don't add readings from the future.** Each one counts until a restart. One is enough to get a peak judged as a floor, and two can put the projection after their date and hide every current leak. Call `restart` if your clock turns out to have been ahead.
 - **Start after warm-up,** since a cache that's filling is a real climb. Make `block` span any daily cycle in the floor for the same reason.
 - **Each look is another chance of a false alarm.** Asked after every block of a record that grew to 4,096 first widths, about 1 healthy detector in 20 said climbing at some point with the default significance. It was 1 in 3 with `:one_in_100`.
@@ -135,7 +136,7 @@ The newest block is never judged, since its trough may be yet to come. The other
 So eight blocks after the change, floors that scatter by less than they rise gave a late time in up to about 1 trial in 3, typically by 3 or 4 hours of the 92 that were left. With more scatter it was about 7 in 10, and by up to 84 hours. Leave a margin, and ask again as blocks finish.
 
 ## What's proved
-The values of the slopes and of the projected times are only tested, so a rule here that uses a slope takes it as it was worked out. And these rules are about the readings that you gave. They don't protect you from a block that missed its trough, or from readings dated in the future.
+The values of the slopes and of the projected times are only tested, so a rule here that uses a slope takes it as it was worked out. And these rules are about the readings that you gave. They don't protect you from a block that missed its trough, from false low readings, or from readings dated in the future.
 
 **What's stored**
 - Each floor of the whole record is exactly the lowest accepted reading in its block, through any number of joins. Each block with a reading has one floor, and there are never more than `max_blocks`.

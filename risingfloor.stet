@@ -72,7 +72,7 @@ pub fn Detector.new(start: Moment, settings: Settings) -> Detector {
 }
 
 // Takes a reading, in any unit. Readings may be late or unevenly spaced, but one from before the
-// record began is refused.
+// record began is refused. Leave out one that failed, since a false low can hide a leak.
 pub fn Detector.add(edit self, at: Moment, value: Int) fails BeforeStart {
   claim fails == (at < (old self).start())
   claim if succeeds {

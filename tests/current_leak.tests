@@ -383,3 +383,16 @@ test "a flat floor is level under a dismissal that's dated ahead" {
   detector.dismiss_before(at_hour(9760))
   expect detector.trend().verdict == :level
 }
+
+test "failed readings that are given as 0 are believed, and hide a leak unless they're left out" {
+  var believed = Detector.new(at_hour(0), hourly), left_out = Detector.new(at_hour(0), hourly)
+  for hour in 0..=1500 {
+    has_failed = hour % 12 == 11
+    value = 100_000 + 100 * hour + 7919 * hour % 10_000
+    believed.add(at_hour(hour), if has_failed { 0 } else { value })
+    if not has_failed { left_out.add(at_hour(hour), value) }
+  }
+
+  expect believed.trend().verdict == :level and believed.current_leak() is none
+  expect left_out.trend().verdict == :climbing and stretch_of(left_out) == (32h, 32, at_hour(451))
+}
