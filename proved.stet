@@ -3,9 +3,8 @@
 
 import ./leak { last_finished, shows_leak }
 import ./pairs { is_significant, passes_test, rising_pairs }
-import ./projection { crossing }
 import ./record { Grid, MaxBlocks, Width, are_floors_of, block_of, doubled_to_fit, used_blocks }
-import ./risingfloor { Detector, Range, Reading, Significance, Tolerance, Trend }
+import ./risingfloor { Detector, Reading, Significance, Tolerance, Trend }
 import ./slope { are_in_order, median_slope, never_rise }
 import ./steepness { each_rises_faster, every_pair_rises_faster, steep_pairs_give_a_steep_slope }
 import ./trend { ends_on_highest }
@@ -48,6 +47,7 @@ pub proof fn taller_peaks_leave_the_whole_record(detector: Detector, taller: Det
     taller.projection(limit) == detector.projection(limit)
   }
 
+  claim if detector.projection(limit) == :reached { taller.projection(limit) == :reached }
   claim if detector.projection(limit) is some(:expected(before))
       and taller.projection(limit) is some(:expected(after)) {
     after.likely == before.likely and after.latest == before.latest
@@ -67,6 +67,13 @@ pub proof fn taller_peaks_leave_the_whole_record(detector: Detector, taller: Det
   prove are_floors_of(detector.floors(), taller.readings(), grid)
 
   floors_are_unique(detector.floors(), taller.floors(), taller.readings(), grid)
+  raising_lowers_no_current_floor(
+    detector.views()[0].floors,
+    taller.views()[0].floors,
+    detector.readings(),
+    taller.readings(),
+    first,
+  )
 }
 
 // Raising readings that are floors neither of the whole record nor of a view changes no answer.
@@ -214,42 +221,6 @@ pub proof fn no_time_is_left_at_the_limit(detector: Detector, limit: Int) {
   claim detector.leak_projection(limit) is not some(:expected(_))
 }
 
-// However old the floors that a range is drawn from, it allows for where the floor is now.
-pub proof fn no_range_overlooks_the_current_floor(
-  detector: Detector,
-  current: Reading,
-  limit: Int,
-) {
-  require leak.current_floor(detector.views()) == current
-  claim if detector.projection(limit) is some(:expected(range)) {
-    detector.trend().slope is some(rate) and range.earliest <= crossing([current], rate.high, limit)
-  }
-
-  claim if detector.leak_projection(limit) is some(:expected(range)) {
-    detector.current_leak() is some(found)
-      and range.earliest <= crossing([current], found.slope.high, limit)
-  }
-}
-
-// However slow the climb was before, a range allows for the pace of eight floors that keep rising.
-pub proof fn no_range_overlooks_a_rising_run(detector: Detector, limit: Int) {
-  claim if detector.projection(limit) is some(:expected(range)) {
-    allows_for_last_eight(range, detector.finished_floors(), limit)
-  }
-
-  claim if detector.leak_projection(limit) is some(:expected(range)) {
-    allows_for_last_eight(range, detector.views()[0].finished_floors(), limit)
-  }
-}
-
-spec fn allows_for_last_eight(range: Range, floors: [Reading], limit: Int) -> Bool {
-  if floors.size < 8 { return true }
-  run = floors[floors.size - 8..]
-  if keep_rising(run) {
-    range.earliest <= crossing([run[7]], median_slope(run), limit)
-  }
-}
-
 // A claim can't make a call that edits its argument, so this makes it on a copy.
 fn dismissed(detector: Detector, at: Moment) -> Detector {
   var after = copy detector
@@ -283,16 +254,7 @@ pub proof fn a_leak_is_there_without_the_dismissal(detector: Detector, undismiss
   require undismissed.dismissed_before() is none, detector.current_leak() is not none
   claim undismissed.current_leak() is not none
 
-  widths_are_unique(detector.views(), undismissed.views(), detector.settings.block)
-  prove every index, view in detector.views() { undismissed.views()[index] == view } by {
-    grid = Grid { start: detector.start(), width: view.width }
-    newest_floors_are_unique(
-      view.floors,
-      undismissed.views()[index].floors,
-      detector.readings(),
-      grid,
-    )
-  }
+  the_readings_decide_the_views(detector, undismissed)
 }
 
 // Nobody can have dealt with a climb in a block that the readings haven't reached.
@@ -300,6 +262,9 @@ pub proof fn a_dismissal_ahead_leaves_the_verdict(detector: Detector, undismisse
   require began_alike(detector, undismissed), detector.readings() == undismissed.readings()
   require detector.is_dismissed_ahead(), undismissed.dismissed_before() is none
   claim identical(detector.trend(), undismissed.trend())
+
+  the_readings_decide_the_views(detector, undismissed)
+  taller_peaks_leave_the_whole_record(detector, undismissed, 0)
 }
 
 // Moving a dismissal back is left out, since it's meant to bring back a stronger stretch.
@@ -327,6 +292,17 @@ pub proof fn dismissing_at_the_start_undoes_it(detector: Detector, mistake: Mome
     dismissing_spares_a_later_leak(detector, detector.start(), limit)
   } else {
     dismissing_makes_no_leak(detector, detector.start(), limit)
+  }
+}
+
+proof fn the_readings_decide_the_views(a: Detector, b: Detector) {
+  require began_alike(a, b), a.readings() == b.readings()
+  claim a.views() == b.views()
+
+  widths_are_unique(a.views(), b.views(), a.settings.block)
+  prove every index, view in a.views() { b.views()[index] == view } by {
+    grid = Grid { start: a.start(), width: view.width }
+    newest_floors_are_unique(view.floors, b.views()[index].floors, a.readings(), grid)
   }
 }
 
@@ -509,6 +485,23 @@ proof fn only_times_decide_the_width(
       raised,
       max_blocks,
     )
+  }
+}
+
+proof fn raising_lowers_no_current_floor(
+  low: [Reading],
+  high: [Reading],
+  readings: [Reading],
+  raised: [Reading],
+  grid: Grid,
+) {
+  require are_raised(raised, readings)
+  require are_newest_floors_of(low, readings, grid), are_newest_floors_of(high, raised, grid)
+  claim if low.size >= 2 and high.size >= 2 { low[low.size - 2].value <= high[high.size - 2].value }
+
+  if low.size >= 2 and high.size >= 2 {
+    prove block_of(low[low.size - 1], grid) == block_of(high[high.size - 1], grid)
+    prove block_of(low[low.size - 2], grid) == block_of(high[high.size - 2], grid)
   }
 }
 

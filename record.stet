@@ -198,6 +198,29 @@ proof fn a_reading_undoes_no_doubling(
   }
 }
 
+// Each first block lies wholly inside one of the doubled blocks.
+pub proof fn doubling_keeps_order(
+  grid: Grid,
+  readings: [Reading],
+  max_blocks: MaxBlocks,
+  a: Reading,
+  b: Reading,
+) {
+  spec wide = doubled_to_fit(grid, readings, max_blocks)
+
+  require a.at >= grid.start, b.at >= grid.start
+  decreases (1 << 60) - grid.width.micros()
+
+  claim if block_of(a, grid) <= block_of(b, grid) { block_of(a, wide) <= block_of(b, wide) }
+
+  if grid.width.micros() <= 1 << 59 {
+    wider = Grid { ..grid, width: grid.width * 2 }
+    prove block_of(a, wider) == block_of(a, grid) / 2
+      and block_of(b, wider) == block_of(b, grid) / 2
+    doubling_keeps_order(wider, readings, max_blocks, a, b)
+  }
+}
+
 // Many blocks fit in the calendar only if they're narrow, so doubling their width is exact.
 proof fn width_can_double(floors: [Reading], readings: [Reading], grid: Grid) {
   require are_floors_of(floors, readings, grid), floors.size > 2

@@ -147,6 +147,8 @@ fn Detector.reached_dismissal(self) -> Moment? {
 // peaks will get there sooner, so leave room for them in the limit.
 pub fn Detector.projection(self, limit: Int) -> Projection? {
   spec judged = @finished_floors()
+  claim never panics
+  claim terminates
   claim (result is not none) == pairs.passes_test(judged, @settings.significance)
   claim if result is some(found) {
     leak.current_floor(@views()) is some(current)
@@ -157,9 +159,29 @@ pub fn Detector.projection(self, limit: Int) -> Projection? {
     judged[judged.size - 1].at <= range.earliest <= range.likely <= range.latest
   }
 
+  // The views have no say in the likely and latest times.
+  claim if result is some(:expected(range))
+      and slope.estimate(judged, @settings.significance) is some(bounds) {
+    own = projection.range_of(judged, bounds, judged[judged.size - 1].at, limit)
+    range.likely == own.likely and range.latest == own.latest
+  }
+
+  // However old the floors that it's drawn from, a range allows for where the floor is now, and for
+  // the pace of eight that keep rising.
+  claim if result is some(:expected(range)) {
+    leak.current_floor(@views()) is some(current)
+      and slope.estimate(judged, @settings.significance) is some(bounds)
+      and range.earliest <= projection.crossing([current], bounds.high, limit)
+  }
+
+  claim if result is some(:expected(range)) {
+    projection.allows_for_last_eight(range, judged, limit)
+  }
+
   whole = trend.judge(@finished_floors(), @settings.significance, @settings.tolerance_per_hour)
   if whole.verdict != :climbing { return none }
   rate = whole.slope else panic("floors that climb have a slope")
+  proof view.the_narrowest_view_is_up_to_date(@recent[0].floors, @record)
   current = leak.current_floor(@recent) else panic("a finished block has a current floor")
   projection.project(@finished_floors(), rate, @finished_floors(), current, limit)
 }
@@ -192,6 +214,16 @@ pub fn Detector.leak_projection(self, limit: Int) -> Projection? {
   claim if result is some(:expected(range)) {
     leak.current_floor(@views()) is some(current)
       and current.at <= range.earliest <= range.likely <= range.latest
+  }
+
+  claim if result is some(:expected(range)) {
+    leak.current_floor(@views()) is some(current)
+      and @current_leak() is some(found)
+      and range.earliest <= projection.crossing([current], found.slope.high, limit)
+  }
+
+  claim if result is some(:expected(range)) {
+    projection.allows_for_last_eight(range, @views()[0].finished_floors(), limit)
   }
 
   stretch = try leak.strongest_stretch(@recent, @settings.tolerance_per_hour, @dismissal)

@@ -26,7 +26,10 @@ pub fn estimate(floors: [Reading], significance: Significance) -> Slope? {
     any slope in pair_slopes(floors) { identical(slope, bounds.low) }
   }
 
-  claim if are_in_order(floors) and result is some(bounds) { bounds.low <= 1e31 }
+  claim if are_in_order(floors) and result is some(bounds) {
+    bounds.low <= 1e31 and not bounds.high.is_nan()
+  }
+
   claim if are_in_order(floors) and result is some(bounds) and bounds.low > 0.0 {
     passes_test(floors, significance)
   }
@@ -59,6 +62,7 @@ pub fn estimate(floors: [Reading], significance: Significance) -> Slope? {
 pub fn median_slope(floors: [Reading]) -> F64 {
   proved require 2 <= floors.size <= 1024
   claim if never_rise(floors) and are_in_order(floors) { result <= 0.0 }
+  claim if are_in_order(floors) { not result.is_nan() }
 
   median(pair_slopes(floors).sorted())
 }

@@ -3,7 +3,9 @@
 
 must not panic
 
-import ./record { Grid, Reading, Width, block_of, lies_under, lower_floor }
+import ./record {
+  Grid, Reading, Record, Width, block_of, doubling_keeps_order, lies_under, lower_floor,
+}
 
 const max_views = 12
 
@@ -85,4 +87,26 @@ pub spec fn are_newest_floors_of(floors: [Reading], readings: [Reading], grid: G
       (any floor in floors { lies_under(floor, reading, grid) })
         or (floors.size == 33 and block_of(reading, grid) < block_of(floors[0], grid))
     }
+}
+
+// A wide block is finished only once its narrow ones are, so the narrowest view's newest finished
+// floor is no older than the whole record's.
+pub proof fn the_narrowest_view_is_up_to_date(narrowest: [Reading], whole: Record) {
+  require are_newest_floors_of(narrowest, whole.readings, whole.first_grid), whole.floors.size >= 2
+  require whole.first_grid.start == whole.grid.start
+  claim narrowest.size >= 2
+  claim whole.floors[whole.floors.size - 2].at <= narrowest[narrowest.size - 2].at
+
+  first = whole.first_grid
+  finished = whole.floors[whole.floors.size - 2]
+  newest = whole.floors[whole.floors.size - 1]
+  doubling_keeps_order(first, whole.readings, whole.max_blocks, newest, finished)
+  prove block_of(finished, first) < block_of(newest, first)
+  prove narrowest.size >= 2
+
+  current = narrowest[narrowest.size - 2]
+  prove block_of(finished, first) <= block_of(current, first)
+  doubling_keeps_order(first, whole.readings, whole.max_blocks, current, finished)
+  doubling_keeps_order(first, whole.readings, whole.max_blocks, finished, current)
+  prove if block_of(finished, first) == block_of(current, first) { finished == current }
 }
