@@ -70,7 +70,6 @@ pub fn strongest_stretch(views: [View], tolerance: Tolerance, dismissal: Moment?
   cutoff = cutoff_for(views, tolerance, dismissal)
   leaking = leaking_stretches(views, try current_floor(views), tolerance, cutoff)
   prove every stretch in leaking { 0.0 < stretch.slope.low <= 1e31 }
-  prove any_leak(views, tolerance, cutoff) == (leaking.size > 0)
   prove every other: Stretch {
     if is_leaking(other, views, tolerance, cutoff) {
       any stretch in leaking { identical(stretch, other) }

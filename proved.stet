@@ -288,6 +288,11 @@ pub proof fn dismissing_at_the_start_undoes_it(detector: Detector, mistake: Mome
 
   a_dismissal_replaces_the_last(detector, mistake, detector.start())
   if detector.current_leak() is some(found) {
+    // A stretch's floors are readings, and none of those is from before the start.
+    prove every view in detector.views() {
+      every floor in view.floors { floor.at >= detector.start() }
+    }
+
     prove found.first_floor_at >= detector.start()
     dismissing_spares_a_later_leak(detector, detector.start(), limit)
   } else {
@@ -501,7 +506,6 @@ proof fn raising_lowers_no_current_floor(
 
   if low.size >= 2 and high.size >= 2 {
     prove block_of(low[low.size - 1], grid) == block_of(high[high.size - 1], grid)
-    prove block_of(low[low.size - 2], grid) == block_of(high[high.size - 2], grid)
   }
 }
 
@@ -574,6 +578,8 @@ proof fn one_half_is_flat(
   if size < view.floors.size {
     floors = last_finished(view, size)
     prove are_in_order(floors)
+
+    // The half that's flat is the one that doesn't have the step.
     prove never_rise(floors[..size / 2]) or never_rise(floors[size / 2..]) by {
       cases block_of(floors[size / 2], grid)
         > block_of(Reading { at: baseline.step_at, value: 0 }, grid)

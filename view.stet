@@ -102,11 +102,8 @@ pub proof fn the_narrowest_view_is_up_to_date(narrowest: [Reading], whole: Recor
   newest = whole.floors[whole.floors.size - 1]
   doubling_keeps_order(first, whole.readings, whole.max_blocks, newest, finished)
   prove block_of(finished, first) < block_of(newest, first)
-  prove narrowest.size >= 2
 
   current = narrowest[narrowest.size - 2]
   prove block_of(finished, first) <= block_of(current, first)
-  doubling_keeps_order(first, whole.readings, whole.max_blocks, current, finished)
   doubling_keeps_order(first, whole.readings, whole.max_blocks, finished, current)
-  prove if block_of(finished, first) == block_of(current, first) { finished == current }
 }
