@@ -101,14 +101,14 @@ The newest block is never judged, since its trough may be yet to come. The other
 - **Undecided:** anything else, including too few blocks.
 
 ## Getting a true answer
-- **Let the readings see the troughs.** Take one just after each cleanup if you can. A block that misses the trough has garbage in its floor, and then more garbage looks like a leak. That includes a block that a pause in the readings cut short, and cleanups that get rarer as the peaks grow.
+- **Let the readings see the troughs.** Take one just after each cleanup if you can. A block that misses the trough has garbage in its floor, and then more garbage looks like a leak. That includes a block that a pause in the readings cut short, and cleanups that get rarer as the peaks grow. While such a floor is the current floor, it can bring either projection's `earliest` forward, or make it `:reached`.
 - **Leave out a reading that failed,** and don't give a 0 or any other stand-in for it. The detector can't know that a reading is false, so a low one becomes the floor of every block that it's in. A few can hide a leak: with hourly readings, a 0 twice a day gets a real climb called level, with no current leak. A gap does no such harm, so long as each block that has readings still sees a trough.
 - **Don't add readings from the future.** Each one counts until a restart. One is enough to get a peak judged as a floor, and two can put the projection after their date and hide every current leak. Call `restart` if your clock turns out to have been ahead.
 - **Start after warm-up,** since a cache that's filling is a real climb. Make `block` span any daily cycle in the floor for the same reason.
 - **Each look is another chance of a false alarm.** Asked after every block of a record that grew to 4,096 first widths, about 1 healthy detector in 20 said climbing at some point with the default significance. It was 1 in 3 with `:one_in_100`.
 - **Undecided isn't an alarm.** With 64 blocks, about 3 looks in 100 at a healthy, noisy floor see what may be the start of a climb, and are undecided at any tolerance.
 - **The whole record votes.** A leak that begins late in a long record takes a good part of that record's age to be called climbing. It isn't seen at all for up to two blocks, which is weeks in a record that's a year old. And a climb that has ended goes on being called climbing. To know what's happening now, ask for `current_leak`.
-- **Plan by `earliest`.** `likely` follows all the floors of the whole record, or of the leak's stretch, so it's too late for a leak that began or sped up partway through them. The range widens toward a new pace once eight or more floors show it through their scatter, but it can miss too, as the next section measures. With wide blocks, that can take weeks or months. If they show that the climb has slowed and may have stopped, `latest` is `end_of_calendar`.
+- **Plan by `earliest`.** `likely` follows all the floors of the whole record, or of the leak's stretch, so it's too late for a leak that began or sped up partway through them. The range widens toward a new pace once eight or more floors show it through their scatter, which with wide blocks can take weeks or months. So it can miss too, as the next section measures. If the floors show that the climb has slowed and may have stopped, `latest` is `end_of_calendar`.
 - **The projection is of the floor,** and assumes a straight line. The peaks reach the limit sooner, so leave room for them.
 
 ## How late `earliest` can be
@@ -165,8 +165,8 @@ The values of the slopes and of the projected times are only tested, so a rule h
 
 **Projections**
 - `projection` gives an answer exactly when the verdict is climbing, and `leak_projection` exactly when there's a current leak. Otherwise they give none, **even if the floor is over the limit,** so check your readings against the limit yourself.
-- Neither says that there's time left when the current floor is at the limit or over it. That's exactly when an answer is `:reached`, except that one from `projection` is also `:reached` when the whole record's newest finished floor is there. That floor can be weeks old.
-- Any other answer has its three times in order. None is before the whole record's newest finished floor for `projection`, or the current floor for `leak_projection`.
+- Neither says that there's time left when the current floor is at the limit or over it. An answer from `leak_projection` is `:reached` exactly when that floor is there. One from `projection` is `:reached` exactly when either that floor or the whole record's newest finished floor is, which can be weeks old.
+- Any other answer has its three times in order. No time is before the whole record's newest finished floor for `projection`, or the current floor for `leak_projection`.
 - `earliest` is never later than when a line from the current floor meets the limit, at the high bound of that projection's slope. Nor is it later than the line from the last eight finished floors, if they each rise. Working out where a line meets the limit is only tested.
 
 **Dismissing**

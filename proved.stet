@@ -28,9 +28,9 @@ pub proof fn peaks_alone_never_climb(detector: Detector, baseline: Int, limit: I
   floors_that_never_rise_never_climb(detector, limit)
 }
 
-// However the whole record's floors scatter or drift, raising any of the other readings changes
-// nothing that it says. Some of those may be a view's floors, and so begin or end a current leak,
-// or move the current floor, and with it the earliest time or whether the limit is reached.
+// However the whole record's floors scatter or drift, raising any of the other readings leaves
+// its slope and its climb. Some of those may be a view's floors, and so begin or end a current
+// leak, or move the current floor, and with it the earliest time or whether the limit is reached.
 pub proof fn taller_peaks_leave_the_whole_record(detector: Detector, taller: Detector, limit: Int) {
   require began_alike(detector, taller), are_raised(taller.readings(), detector.readings())
   require every floor in detector.floors() { taller.readings().has(floor) }
