@@ -4,28 +4,23 @@
 None.
 
 ## Rules that must always hold
-1. Each stored floor is exactly the lowest reading in its block, however often blocks have been joined, and no block with a reading lacks a floor in the whole record.
-2. Taller peaks alone never get me a climbing verdict.
+1. Each stored floor, of the whole record or of a view, is exactly the lowest reading in its block, in any order of arrival and however often blocks have been joined. No block with a reading lacks a floor in the whole record.
+2. Taller peaks alone never get me a climbing verdict or a current leak. Nor does one step between two flat periods get me a current leak.
 3. After I declare a restart, nothing from before it counts.
 4. I'm given a time to the limit only when the climb passes the significance test. For the current leak, that's the climb of its stretch.
 5. A floor that keeps rising is called climbing once there are enough blocks, and is never called level, whatever came before it.
-6. Neither projection tells me that there's time left when the current floor is at the limit or over it. Nor does the whole record's when its own newest finished floor is. A range never runs backward.
+6. No projection leaves more time than the current floor has. There's none left when that floor is at the limit or over it, nor in the whole record's projection when its own newest finished floor is. Otherwise a range never runs backward, and its earliest time is no later than when the current floor would reach the limit at the high bound of that projection's slope, but for rounding.
 7. The detector doesn't leak: it keeps a fixed number of floors however long it runs.
 8. The whole record's blocks are joined no further than needed, and joining never leaves too few for a verdict.
 9. If the last eight finished floors are in a straight line, a projected range holds the time when that line meets the limit, whatever came before. For the current leak, those are the last eight of its stretch, and a time before the current floor's counts as that time.
 10. If the narrowest view's last 16 finished floors each rise from the one before faster than the tolerance, I'm told of a leak, whatever came before, however old the record is and whatever I've dismissed.
-11. Neither taller peaks alone nor one step between two flat stretches ever gets me a current leak.
-12. Every view's floors are exactly the lowest readings of their blocks, in any order of arrival.
-13. Dismissing changes no floor, and changes neither the whole record's slope, its projection, nor whether it's climbing.
-14. A dismissal never gets me a current leak where there would be none without it.
-15. If the current leak's stretch begins at or after the time that I give, that leak and its projection stay as they were, unless I'm moving a dismissal back to an earlier time.
-16. A range's earliest time is never later than when the current floor would reach the limit at the high bound of that projection's slope, but for rounding.
-17. A dismissal that's dated in a later block of the first width than every reading never changes the verdict.
+11. A dismissal changes no floor, nor the whole record's slope, its projection or whether it's climbing. One that's dated in a later block of the first width than every reading doesn't change the verdict at all.
+12. A dismissal never gets me a current leak where there would be none without it. If the current leak's stretch begins at or after the time that I give, that leak and its projection stay as they were, unless I'm moving a dismissal back to an earlier time.
 
 ## Other rules
 ### Readings and blocks
 - Blocks are counted from the record's start, and a reading on a boundary belongs to the later block.
-- The caller says how long a block is, and it has to span at least one cleanup. The package doesn't look for the cleanups. A block that misses every trough has a peak for its floor, and rules 2 and 11 don't cover that.
+- The caller says how long a block is, and it has to span at least one cleanup. The package doesn't look for the cleanups. A block that misses every trough has a peak for its floor, and rule 2 doesn't cover that.
 - Of two equal lows in a block, the earlier is the floor. Slopes use the floors' own times.
 - A block with no readings has no floor, and doesn't count toward `max_blocks`, a view's 33 or the test.
 - A block is finished once a later block has a reading, even if the readings didn't cover it. So if they pause partway up a peak, that peak is judged as a floor.
