@@ -1,4 +1,4 @@
-import ./helpers { at_hour, hourly }
+import ./helpers { at_hour, hourly, range_of_hours }
 
 const ten_an_hour = Slope { low: 5.0, median: 10.0, high: 20.0 }
 
@@ -7,19 +7,15 @@ fn project_alone(floors: [Reading], limit: Int) -> Projection {
   project(floors, ten_an_hour, floors, floors[floors.size - 1], limit)
 }
 
-fn range_of_hours(earliest: Int, likely: Int, latest: Int) -> Projection {
-  :expected(Range { earliest: at_hour(earliest), likely: at_hour(likely), latest: at_hour(latest) })
-}
-
 // The steep line is drawn through the middle floor and so is the gentle one: 20 + 20 * 9 and
 // 20 + 5 * 36 are both 200.
 test "each bound of the slope gives one end of the range" {
-  expect project_alone(hourly([0, 10, 20, 30, 40]), 200) == range_of_hours(11, 20, 38)
+  expect project_alone(hourly([0, 10, 20, 30, 40]), 200) == range_of_hours(11.0, 20, 38)
 }
 
 test "a newest floor that's off the line widens the range, and leaves the likely time alone" {
-  expect project_alone(hourly([0, 10, 20, 30, 180]), 200) == range_of_hours(5, 20, 38)
-  expect project_alone(hourly([0, 10, 20, 30, -50]), 200) == range_of_hours(11, 20, 54)
+  expect project_alone(hourly([0, 10, 20, 30, 180]), 200) == range_of_hours(5.0, 20, 38)
+  expect project_alone(hourly([0, 10, 20, 30, -50]), 200) == range_of_hours(11.0, 20, 54)
 }
 
 test "a floor that's at the limit has reached it" {

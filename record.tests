@@ -1,4 +1,5 @@
 import random
+import ./helpers { dawn }
 
 fn reading(second: Int, value: Int) -> Reading {
   Reading { at: Moment.epoch() + second * 1s, value }
@@ -48,10 +49,9 @@ test "a stray reading from far in the future costs one block, and not the histor
 }
 
 test "readings may span the whole calendar, from the narrowest block" {
-  first = Moment.epoch() - Duration.from_seconds(Int.max_value())
-  var record = Record.new(Grid { start: first, width: 1us }, 16)
+  var record = Record.new(Grid { start: dawn, width: 1us }, 16)
   for step in 0..=16 {
-    record.add(Reading { at: first + step * (1 << 56) * 1us, value: step })
+    record.add(Reading { at: dawn + step * (1 << 56) * 1us, value: step })
   }
 
   expect record.floors.map(floor => floor.value) == [0, 2, 4, 6, 8, 10, 12, 14, 16]

@@ -1,14 +1,9 @@
 import random
-
-const start = Moment.epoch()
-
-fn detector_with(block: Width) -> Detector {
-  Detector.new(start, Settings { block, tolerance_per_hour: 10.0 })
-}
+import ./helpers { dawn, detector_with, start }
 
 // Takes a reading each minute of a program that cleans up every seventh minute. `floor` gives what
 // is in use at a minute, and `garbage` how fast the rest is piling up then.
-fn watch(minutes: Int, floor: fn(Int) -> Int, garbage: fn(Int) -> Int) -> Detector {
+fn sawtooth(minutes: Int, floor: fn(Int) -> Int, garbage: fn(Int) -> Int) -> Detector {
   var detector = detector_with(10m)
   for minute in 0..minutes {
     detector.add(start + minute * 1m, floor(minute) + minute % 7 * garbage(minute))
@@ -43,18 +38,18 @@ test "a restart begins a new record, and keeps out stragglers from the old one" 
 }
 
 test "a slow leak is found under peaks that dwarf it" {
-  trend = watch(3000, minute => 1000 + minute, _ => 1_000_000).trend()
+  trend = sawtooth(3000, minute => 1000 + minute, _ => 1_000_000).trend()
   expect trend.verdict == :climbing and trend.blocks == 37
   expect trend.pairs == Pairs { rising: 666, falling: 0, tied: 0 }
   expect trend.slope is some(rate) and rate.median.is_near(60.0, 1e-9)
 }
 
 test "a leak is found under peaks that shrink" {
-  expect watch(500, minute => minute, minute => 5000 - 10 * minute).trend().verdict == :climbing
+  expect sawtooth(500, minute => minute, minute => 5000 - 10 * minute).trend().verdict == :climbing
 }
 
 test "ever taller peaks over a flat floor are level" {
-  expect watch(each(81, 500, 3000), _ => 1000, minute => 100 * minute).trend().verdict == :level
+  expect sawtooth(each(81, 500, 3000), _ => 1000, minute => 100 * minute).trend().verdict == :level
 }
 
 test "one early high floor doesn't make a later leak level, and the leak is found in the end" {
@@ -76,14 +71,14 @@ test "one early high floor doesn't make a later leak level, and the leak is foun
 }
 
 test "the newest block isn't judged until a later one begins" {
-  var detector = watch(80, minute => minute, _ => 100)
+  var detector = sawtooth(80, minute => minute, _ => 100)
   expect detector.trend().blocks == 7 and detector.trend().verdict == :undecided
   detector.add(start + 80m, 0)
   expect detector.trend().blocks == 8 and detector.trend().verdict == :climbing
 }
 
 test "a restart forgets a climb" {
-  var detector = watch(500, minute => minute, _ => 100)
+  var detector = sawtooth(500, minute => minute, _ => 100)
   detector.restart(start + 500m)
   expect detector.trend() == detector_with(10m).trend()
   expect detector.trend().verdict == :undecided
@@ -92,27 +87,27 @@ test "a restart forgets a climb" {
 test "the height of the peaks makes no difference to a scattered floor" (seed: Int) {
   var rng = random.new(seed)
   floors = List.filled_by(100, _ => rng.below(100))
-  low_peaks = watch(700, minute => floors[minute / 7], _ => 100)
-  high_peaks = watch(700, minute => floors[minute / 7], minute => 100 + minute * rng.below(1000))
+  low_peaks = sawtooth(700, minute => floors[minute / 7], _ => 100)
+  high_peaks = sawtooth(700, minute => floors[minute / 7], minute => 100 + minute * rng.below(1000))
   expect low_peaks.trend() == high_peaks.trend()
 }
 
 test "a steady leak is projected to the minute" {
-  detector = watch(3000, minute => 1000 + minute, _ => 1_000_000)
+  detector = sawtooth(3000, minute => 1000 + minute, _ => 1_000_000)
   due = start + 9000m
   expect detector.projection(10_000) == :expected(Range { earliest: due, likely: due, latest: due })
   expect detector.projection(2000) == :reached
 }
 
 test "nothing is projected for a level floor, or for a climb that's too short to trust" {
-  expect watch(3000, _ => 1000, minute => minute).projection(each(0, 2000)) is none
-  expect watch(80, minute => minute, _ => 100).projection(each(0, 2000)) is none
+  expect sawtooth(3000, _ => 1000, minute => minute).projection(each(0, 2000)) is none
+  expect sawtooth(80, minute => minute, _ => 100).projection(each(0, 2000)) is none
 }
 
 test "the range holds the true time, for a leak whose floor scatters" {
   var rng = random.new(7), held = 0
   for _ in 0..200 {
-    detector = watch(400, minute => 100 * minute + rng.between(-5000, 5000), _ => 1_000_000)
+    detector = sawtooth(400, minute => 100 * minute + rng.between(-5000, 5000), _ => 1_000_000)
     :expected(range) = (detector.projection(100_000) else continue) else continue
     if range.earliest <= start + 1000m <= range.latest { held += 1 }
   }
@@ -130,7 +125,6 @@ test "a leak that begins after a healthy stretch isn't projected too late" {
 }
 
 test "any times and values give a finite slope, in any order" (readings: List<Reading>) {
-  dawn = start - (1 << 59) * 1us
   settings = Settings { block: 1us, tolerance_per_hour: 0.0, max_blocks: 16 }
   var forward = Detector.new(dawn, settings), backward = Detector.new(dawn, settings)
 

@@ -1,13 +1,12 @@
 import risingfloor {
   Detector, Leak, Projection, Range, Settings, Significance, Slope, Trend, end_of_calendar,
 }
+import ../helpers { at_hour, range_of_hours }
 
-fn at_hour(hour: Int) -> Moment { Moment.epoch() + hour * 1h }
-
-const hourly = Settings { block: 1h, tolerance_per_hour: 10.0 }
+const hourly_settings = Settings { block: 1h, tolerance_per_hour: 10.0 }
 
 // Takes a reading at each whole hour, up to and including the last.
-fn watch(last_hour: Int, value: fn(Int) -> Int, settings: Settings = hourly) -> Detector {
+fn watch(last_hour: Int, value: fn(Int) -> Int, settings: Settings = hourly_settings) -> Detector {
   var detector = Detector.new(at_hour(0), settings)
   for hour in 0..=last_hour { detector.add(at_hour(hour), value(hour)) }
   detector
@@ -49,7 +48,7 @@ test "a leak needs 16 finished floors, though a verdict doesn't" {
   young = watch(15, hour => 100 * hour)
   expect young.trend().verdict == :climbing and young.current_leak() is none
   expect watch(16, hour => 100 * hour).current_leak() == straight_leak(1h, 16, 0, 100.0)
-  expect Detector.new(at_hour(0), hourly).current_leak() is none
+  expect Detector.new(at_hour(0), hourly_settings).current_leak() is none
 }
 
 test "a tie goes to the stretch that begins earliest, and then to the narrower" {
@@ -61,7 +60,7 @@ test "a tie goes to the stretch that begins earliest, and then to the narrower" 
 
 test "bounds that differ only by rounding are tied" {
   for seconds in 1..=100 {
-    var detector = Detector.new(at_hour(0), Settings { ..hourly, block: seconds * 1s })
+    var detector = Detector.new(at_hour(0), Settings { ..hourly_settings, block: seconds * 1s })
     for block in 0..=100 { detector.add(at_hour(0) + block * seconds * 1s, 7 * block) }
     expect detector.current_leak() is some(leak)
       and leak.width == seconds * 4s
@@ -81,7 +80,7 @@ test "a pace has to be above the tolerance" {
 }
 
 test "one step is never a leak" {
-  var detector = Detector.new(at_hour(0), hourly)
+  var detector = Detector.new(at_hour(0), hourly_settings)
   for hour in 0..=199 {
     detector.add(at_hour(hour), if hour < 50 { 1000 } else { 5000 })
     expect detector.current_leak() is none
@@ -110,7 +109,12 @@ test "the current floor has to be above the median, however large the values" {
 }
 
 test "the significance and the most blocks make no difference to a leak" {
-  settings = Settings { ..hourly, significance: each(Significance.all), max_blocks: each(16, 1024) }
+  settings = Settings {
+    ..hourly_settings,
+    significance: each(Significance.all),
+    max_blocks: each(16, 1024),
+  }
+
   for last_hour in 100..130 {
     expect watch(last_hour, scattered_leak, settings).current_leak()
       == watch(last_hour, scattered_leak).current_leak()
@@ -251,7 +255,7 @@ test "a restart forgets a dismissal" {
 }
 
 test "a dismissal that's dated ahead hides a staircase, but not the whole record's climb" {
-  var detector = Detector.new(at_hour(0), hourly)
+  var detector = Detector.new(at_hour(0), hourly_settings)
   detector.dismiss_before(at_hour(600))
   for hour in 0..=540 { detector.add(at_hour(hour), hour / 32 * 640) }
   expect detector.current_leak() is none and detector.trend().verdict == :climbing
@@ -317,14 +321,6 @@ test "one step over the limit gets no projection, since there's no significant c
   expect detector.projection(2000) is none and detector.leak_projection(2000) is none
 }
 
-fn range_of_hours(earliest: F64, likely: Int, latest: Int) -> Projection {
-  :expected(Range {
-    earliest: at_hour(0) + ((earliest * 60.0).to_int() else panic("it's a whole minute")) * 1m,
-    likely: at_hour(likely),
-    latest: at_hour(latest),
-  })
-}
-
 test "a limit that's just over the current floor may be reached at once" {
   expect watch(10_100, slow_climb_then_jump).projection(50_001)
     == range_of_hours(10_100.0, 50_001, 50_001)
@@ -385,7 +381,8 @@ test "a flat floor is level under a dismissal that's dated ahead" {
 }
 
 test "failed readings that are given as 0 are believed, and hide a leak unless they're left out" {
-  var believed = Detector.new(at_hour(0), hourly), left_out = Detector.new(at_hour(0), hourly)
+  var believed = Detector.new(at_hour(0), hourly_settings)
+  var left_out = Detector.new(at_hour(0), hourly_settings)
   for hour in 0..=1500 {
     has_failed = hour % 12 == 11
     value = 100_000 + 100 * hour + 7919 * hour % 10_000

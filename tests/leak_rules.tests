@@ -2,13 +2,7 @@
 
 import random
 import risingfloor { Detector, Settings, end_of_calendar }
-
-const dawn = Moment.epoch() - (1 << 59) * 1us
-
-// Small numbers are as likely as large ones.
-fn draw_size(edit rng: random.Rng, max_bits: Int) -> Int {
-  rng.below(1 << rng.between(0, max_bits))
-}
+import ../helpers { dawn, draw_size }
 
 test "16 floors that each rise faster than the tolerance are a leak, after any past" (seed: Int) {
   var rng = random.new(seed)

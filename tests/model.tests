@@ -4,6 +4,7 @@
 import big { Integer }
 import random
 import risingfloor { Detector, Reading, Settings, Significance, end_of_calendar }
+import ../helpers { draw_size }
 
 // `bottom` is above zero.
 data Fraction { top: Integer, bottom: Integer }
@@ -140,11 +141,6 @@ fn plain_times(
   times.sort()
   from_latest = min(plain_time([current], rates.high, limit), plain_run_time(finished, limit))
   [min(times[0], from_latest), likely, times[times.size - 1]]
-}
-
-// Small numbers are as likely as large ones, so that there are ties as well as huge values.
-fn draw_size(edit rng: random.Rng, max_bits: Int) -> Int {
-  rng.below(1 << rng.between(0, max_bits))
 }
 
 // Its floors drift and scatter, with empty blocks between them, and now and then one is wild. Half

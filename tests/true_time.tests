@@ -3,8 +3,7 @@
 
 import random
 import risingfloor { Detector, Projection, Reading, Settings, Significance, end_of_calendar }
-
-const start = Moment.epoch()
+import ../helpers { start }
 
 // The floor is `value` at `minute`, and goes on in a straight line.
 data Line { minute: Int, value: Int, per_minute: Int }

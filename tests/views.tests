@@ -1,11 +1,6 @@
 import random
-import risingfloor { Detector, MaxBlocks, Reading, Settings, Width, end_of_calendar }
-
-const start = Moment.epoch() + 7s
-
-fn detector_with(block: Width, max_blocks: MaxBlocks = 64) -> Detector {
-  Detector.new(start, Settings { block, tolerance_per_hour: 0.0, max_blocks })
-}
+import risingfloor { Detector, Reading, Width, end_of_calendar }
+import ../helpers { detector_with, start }
 
 fn narrowest_values(detector: Detector) -> List<Int> {
   detector.views()[0].floors.map(floor => floor.value)
