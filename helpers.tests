@@ -1,7 +1,9 @@
 // Helpers that several files of tests share.
 
 import random
-import ./risingfloor { Detector, MaxBlocks, Projection, Range, Reading, Settings, Width }
+import ./risingfloor {
+  Detector, Leak, MaxBlocks, Projection, Range, Reading, Settings, Slope, Width,
+}
 
 // The first Moment that there is.
 pub const dawn = Moment.epoch() - (1 << 59) * 1us
@@ -31,4 +33,34 @@ pub fn range_of_hours(earliest: F64, likely: Int, latest: Int) -> Projection {
 // Small numbers are as likely as large ones, so that there are ties as well as huge values.
 pub fn draw_size(edit rng: random.Rng, max_bits: Int) -> Int {
   rng.below(1 << rng.between(0, max_bits))
+}
+
+pub const hourly_settings = Settings { block: 1h, tolerance_per_hour: 10.0 }
+
+// Takes a reading at each whole hour, up to and including the last.
+pub fn watch(
+  last_hour: Int,
+  value: fn(Int) -> Int,
+  settings: Settings = hourly_settings,
+) -> Detector {
+  var detector = Detector.new(at_hour(0), settings)
+  for hour in 0..=last_hour { detector.add(at_hour(hour), value(hour)) }
+  detector
+}
+
+// It's flat for 10,000 hours, and then climbs by 100 an hour.
+pub fn late_leak(hour: Int) -> Int { 1000 + 100 * max(hour - 10_000, 0) }
+
+pub fn straight_leak(width: Duration, blocks: Size, first_hour: Int, per_hour: F64) -> Leak {
+  slope = Slope { low: per_hour, median: per_hour, high: per_hour }
+  Leak { width, blocks, first_floor_at: at_hour(first_hour), slope }
+}
+
+pub fn stretch_of(detector: Detector) -> (Duration, Size, Moment)? {
+  leak = try detector.current_leak()
+  (leak.width, leak.blocks, leak.first_floor_at)
+}
+
+pub fn due_at(hour: Int) -> Projection {
+  :expected(Range { earliest: at_hour(hour), likely: at_hour(hour), latest: at_hour(hour) })
 }

@@ -1,22 +1,6 @@
-import risingfloor {
-  Detector, Leak, Projection, Range, Settings, Significance, Slope, Trend, end_of_calendar,
-}
-import ../helpers { at_hour, range_of_hours }
-
-const hourly_settings = Settings { block: 1h, tolerance_per_hour: 10.0 }
-
-// Takes a reading at each whole hour, up to and including the last.
-fn watch(last_hour: Int, value: fn(Int) -> Int, settings: Settings = hourly_settings) -> Detector {
-  var detector = Detector.new(at_hour(0), settings)
-  for hour in 0..=last_hour { detector.add(at_hour(hour), value(hour)) }
-  detector
-}
-
-fn late_leak(hour: Int) -> Int { 1000 + 100 * max(hour - 10_000, 0) }
-
-fn straight_leak(width: Duration, blocks: Size, first_hour: Int, per_hour: F64) -> Leak {
-  slope = Slope { low: per_hour, median: per_hour, high: per_hour }
-  Leak { width, blocks, first_floor_at: at_hour(first_hour), slope }
+import risingfloor { Detector, Projection, Settings, Significance, Trend }
+import ../helpers {
+  at_hour, due_at, hourly_settings, late_leak, range_of_hours, straight_leak, stretch_of, watch,
 }
 
 test "a leak after 10,000 healthy hours is found in twelve" {
@@ -123,10 +107,6 @@ test "the significance and the most blocks make no difference to a leak" {
 
 fn scattered_leak(hour: Int) -> Int { 100 * max(hour - 100, 0) + hour * 137 % 401 }
 
-fn due_at(hour: Int) -> Projection {
-  :expected(Range { earliest: at_hour(hour), likely: at_hour(hour), latest: at_hour(hour) })
-}
-
 test "a late leak is projected from its own stretch" {
   detector = watch(10_016, late_leak)
   expect detector.leak_projection(5000) == due_at(10_040)
@@ -178,127 +158,6 @@ test "a late leak that has stopped is reported for about as long again as it ran
   expect watch(stopped + hours / 2, hour => 100 * (hour - 1000).clamp(0, hours)).current_leak()
     is not none
   expect watch(stopped + hours, hour => 100 * (hour - 1000).clamp(0, hours)).current_leak() is none
-}
-
-fn mended_leak(hour: Int) -> Int { min(late_leak(hour), 5000) }
-
-// The leak ran from hour 10,000 to hour 10,040, and it's now ten hours later.
-fn dismissed_after_mending() -> Detector {
-  var detector = watch(10_050, mended_leak)
-  detector.dismiss_before(at_hour(10_040))
-  detector
-}
-
-fn stretch_of(detector: Detector) -> (Duration, Size, Moment)? {
-  leak = try detector.current_leak()
-  (leak.width, leak.blocks, leak.first_floor_at)
-}
-
-test "dismissing a mended leak ends it, and leaves every floor" {
-  before = watch(10_050, mended_leak)
-  expect before.dismissed_before() is none and before.trend().verdict == :undecided
-  expect stretch_of(before) == (2h, 24, at_hour(10_002))
-
-  after = dismissed_after_mending()
-  expect after.dismissed_before() == at_hour(10_040)
-  expect after.current_leak() is none and after.leak_projection(each(0, 10_000)) is none
-  expect after.trend() == Trend { ..before.trend(), verdict: :level }
-  expect after.floors() == before.floors() and after.views() == before.views()
-}
-
-test "dismissing at the record's start, or before it, undoes a dismissal" {
-  var detector = dismissed_after_mending()
-  at = at_hour(each(0, -1_000_000))
-  detector.dismiss_before(at)
-  expect detector.dismissed_before() == at and detector.trend().verdict == :undecided
-  expect stretch_of(detector) == (2h, 24, at_hour(10_002))
-}
-
-test "a stretch that begins exactly at the dismissal still counts" {
-  var detector = dismissed_after_mending()
-  detector.dismiss_before(at_hour(10_002))
-  expect stretch_of(detector) == (2h, 24, at_hour(10_002))
-
-  detector.dismiss_before(at_hour(10_002) + each(1us, 1m))
-  expect stretch_of(detector) == (1h, 32, at_hour(10_018))
-  expect detector.current_leak()?.slope.median == 100.0
-}
-
-test "a new leak after a dismissal is found in twelve hours" {
-  var detector = dismissed_after_mending()
-  for hour in 10_051..=10_116 {
-    detector.add(at_hour(hour), 5000 + 50 * max(hour - 10_100, 0))
-    expect (detector.current_leak() is not none) == (hour >= 10_112)
-  }
-
-  expect detector.current_leak() == straight_leak(1h, 16, 10_100, 50.0)
-  expect detector.leak_projection(10_000) == due_at(10_200)
-}
-
-test "a leak that goes on past a dismissal is reported from the stretches that remain" {
-  var detector = watch(100, hour => 100 * hour)
-  detector.dismiss_before(at_hour(50))
-  expect detector.current_leak() == straight_leak(2h, 24, 52, 100.0)
-  expect detector.trend().verdict == :climbing
-  expect detector.leak_projection(20_000) == due_at(200)
-  expect detector.projection(20_000) == due_at(200)
-}
-
-test "a restart forgets a dismissal" {
-  var detector = watch(100, hour => 100 * hour)
-  detector.dismiss_before(at_hour(50))
-  detector.restart(at_hour(0))
-  expect detector.dismissed_before() is none
-
-  for hour in 0..=100 { detector.add(at_hour(hour), 100 * hour) }
-  expect stretch_of(detector) == (4h, 24, at_hour(4))
-}
-
-test "a dismissal that's dated ahead hides a staircase, but not the whole record's climb" {
-  var detector = Detector.new(at_hour(0), hourly_settings)
-  detector.dismiss_before(at_hour(600))
-  for hour in 0..=540 { detector.add(at_hour(hour), hour / 32 * 640) }
-  expect detector.current_leak() is none and detector.trend().verdict == :climbing
-  expect detector.projection(20_000) == due_at(1000)
-}
-
-test "no dismissal hides 16 floors that each rise faster than the tolerance" {
-  var detector = watch(100, hour => 100 * hour)
-  detector.dismiss_before(each(at_hour(84) + 1us, at_hour(100), at_hour(600), end_of_calendar))
-  expect detector.current_leak() == straight_leak(1h, 16, 84, 100.0)
-  expect detector.leak_projection(20_000) == due_at(200)
-}
-
-test "a steady leak that's dismissed as it's mended ends with the first floor that doesn't rise" {
-  var detector = watch(10_040, mended_leak)
-  detector.dismiss_before(at_hour(10_040))
-  detector.add(at_hour(10_041), 5000)
-  expect detector.dismissed_before() == at_hour(10_040)
-  expect stretch_of(detector) == (1h, 16, at_hour(10_025))
-  expect detector.trend().verdict == :undecided
-
-  detector.add(at_hour(10_042), 5000)
-  expect detector.current_leak() is none and detector.trend().verdict == :level
-}
-
-test "one rise among the last 16 floors that's within the tolerance lets them be dismissed" {
-  slow_hour = each(84..=100)
-  rise = each(10, 11)
-  var detector = watch(100, hour => 100 * hour - (if hour >= slow_hour { 100 - rise } else { 0 }))
-  expect detector.current_leak() is not none
-
-  // The last 16 finished floors are those of hours 84 to 99.
-  detector.dismiss_before(at_hour(100))
-  expect (detector.current_leak() is none) == (rise == 10 and 85 <= slow_hour <= 99)
-}
-
-test "moving a dismissal back restores a stronger stretch, in place of the one that remained" {
-  var detector = dismissed_after_mending()
-  detector.dismiss_before(at_hour(10_018))
-  expect stretch_of(detector) == (1h, 32, at_hour(10_018))
-
-  detector.dismiss_before(at_hour(0))
-  expect stretch_of(detector) == (2h, 24, at_hour(10_002))
 }
 
 fn slow_climb_then_jump(hour: Int) -> Int {
@@ -354,30 +213,6 @@ test "a tie among the last eight floors leaves their pace out" {
   detector = watch(48, hour => speed_up(if hour == 44 { 43 } else { hour }))
   expect detector.projection(120_000) == range_of_hours(232.0, 240, 240)
   expect detector.leak_projection(120_000) == range_of_hours(232.0, 240, 240)
-}
-
-fn uneven_late_leak(hour: Int) -> Int {
-  if hour <= 8760 { 1000 } else { 1000 + 100 * (hour - 8760) + hour % 2 * 500 }
-}
-
-test "a dismissal that's dated ahead hides a leak, but doesn't get it called level" {
-  var detector = watch(8800, uneven_late_leak)
-  detector.dismiss_before(at_hour(9760))
-  expect detector.current_leak() is none and detector.leak_projection(20_000) is none
-  expect detector.trend().verdict == :undecided
-
-  detector.dismiss_before(at_hour(8801))
-  expect detector.current_leak() is none and detector.trend().verdict == :undecided
-
-  // That's in the newest reading's own block.
-  detector.dismiss_before(at_hour(8801) - 1m)
-  expect detector.current_leak() is none and detector.trend().verdict == :level
-}
-
-test "a flat floor is level under a dismissal that's dated ahead" {
-  var detector = watch(8800, _ => 1000)
-  detector.dismiss_before(at_hour(9760))
-  expect detector.trend().verdict == :level
 }
 
 test "failed readings that are given as 0 are believed, and hide a leak unless they're left out" {

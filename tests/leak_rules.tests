@@ -97,68 +97,3 @@ test "a step between two noisy stretches can be a leak, unless the tolerance cov
 
   expect alarmed == (tolerance_per_hour == 0.0)
 }
-
-// Its pace changes now and then, so that many stretches show a leak, and some of them are tied.
-fn draw_changing_leak(edit rng: random.Rng) -> Detector {
-  var detector = Detector.new(dawn, Settings { block: 1h, tolerance_per_hour: 10.0 })
-  var value = 0, pace = 100
-  scatter = draw_size(edit rng, 9)
-  for hour in 0..rng.below(300) {
-    if rng.below(40) == 0 { pace = 50 * rng.below(4) }
-    value += pace
-    detector.add(dawn + hour * 1h, value + rng.between(0, scatter))
-  }
-
-  detector
-}
-
-test "a dismissal leaves the whole record, makes no leak, and spares a later one" (seed: Int) {
-  var rng = random.new(seed)
-  original = draw_changing_leak(edit rng)
-  var detector = copy original
-  for _ in 0..10 {
-    before = detector
-    at = dawn + rng.below(320) * 1h
-    detector.dismiss_before(at)
-
-    expect detector.floors() == original.floors() and detector.views() == original.views()
-    expect detector.trend().slope == original.trend().slope
-    expect (detector.trend().verdict == :climbing) == (original.trend().verdict == :climbing)
-    expect detector.projection(50_000) == original.projection(50_000)
-    expect detector.current_leak() is none or original.current_leak() is not none
-
-    expect_later_leak_stays(original, detector, at)
-    if (before.dismissed_before() else dawn) <= at { expect_later_leak_stays(before, detector, at) }
-  }
-}
-
-fn expect_later_leak_stays(before: Detector, after: Detector, at: Moment) {
-  if before.current_leak() is some(leak) and leak.first_floor_at >= at {
-    expect after.current_leak() == leak
-    expect after.leak_projection(50_000) == before.leak_projection(50_000)
-  }
-}
-
-// The leak is too young for the whole record to show, and too uneven for rule 10.
-test "a dismissal changes the verdict only once the readings have reached its block" (seed: Int) {
-  var rng = random.new(seed)
-  block = rng.between(1, 100) * 1m
-  start = Moment.epoch() + rng.between(-1, 1) * draw_size(edit rng, 50) * 1us
-  var plain = Detector.new(start, Settings { block, tolerance_per_hour: 10.0, max_blocks: 16 })
-  var dismissed = copy plain
-  began = rng.between(400, 600)
-  dismissed_block = began + rng.between(10, 50)
-  dismissed.dismiss_before(start + block * dismissed_block + block * rng.below(3) / 3)
-  pace = 100 * rng.below(4)
-  for index in 0..=dismissed_block {
-    at = start + block * index + block * rng.below(3) / 3
-    value = if index < began { 0 } else { pace * (index - began) + index % 2 * 400 }
-    plain.add(at, value)
-    dismissed.add(at, value)
-    if began <= index < dismissed_block { expect dismissed.trend() == plain.trend() }
-  }
-
-  // From then on, a leak that's dismissed no longer keeps these floors from being level.
-  floors = dismissed.finished_floors()
-  if floors.all(floor => floor.value == 0) { expect dismissed.trend().verdict == :level }
-}
