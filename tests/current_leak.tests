@@ -1,7 +1,8 @@
-import risingfloor { Detector, Projection, Settings, Significance, Trend }
-import ../helpers {
-  at_hour, due_at, hourly_settings, late_leak, range_of_hours, straight_leak, stretch_of, watch,
-}
+// Tests when there's a current leak, which stretch is reported, and what it does to the verdict.
+
+import random
+import risingfloor { Detector, Settings, Significance, Trend, end_of_calendar }
+import ../helpers { at_hour, dawn, draw_size, hourly_settings, late_leak, straight_leak, watch }
 
 test "a leak after 10,000 healthy hours is found in twelve" {
   expect watch(10_011, late_leak).current_leak() is none
@@ -107,39 +108,6 @@ test "the significance and the most blocks make no difference to a leak" {
 
 fn scattered_leak(hour: Int) -> Int { 100 * max(hour - 100, 0) + hour * 137 % 401 }
 
-test "a late leak is projected from its own stretch" {
-  detector = watch(10_016, late_leak)
-  expect detector.leak_projection(5000) == due_at(10_040)
-  expect detector.leak_projection(2501) is some(:expected(_))
-  expect detector.leak_projection(2500) == :reached
-  expect detector.projection(each(2500, 5000)) is none
-}
-
-test "a leak in a wide view is projected from that view's floors" {
-  expect watch(100, hour => 100 * hour).leak_projection(20_000) == due_at(200)
-  expect watch(540, hour => hour / 32 * 640).leak_projection(20_000) == due_at(1000)
-}
-
-test "nothing is projected without a current leak, even at the limit" {
-  limit = each(0, 20_000)
-  expect watch(100, hour => 10 * hour).leak_projection(limit) is none
-  expect watch(80, hour => 100 * min(hour, 40)).leak_projection(limit) is none
-}
-
-// The stretch's newest floor is 9,600, at hour 480.
-test "the current floor decides whether the limit is reached, and not the stretch's newest" {
-  expect watch(540, hour => hour / 32 * 640).leak_projection(10_240) == :reached
-
-  dipped = watch(540, hour => if hour == 539 { 6000 } else { hour / 32 * 640 })
-  expect dipped.leak_projection(9000) == due_at(539)
-}
-
-test "a time before the current floor's becomes that time" {
-  detector = watch(540, hour => hour / 32 * 640)
-  expect detector.leak_projection(10_300) == due_at(539)
-  expect detector.leak_projection(10_800) == due_at(540)
-}
-
 test "a verdict that would be level is undecided while there's a current leak" {
   before = watch(10_011, late_leak).trend()
   expect before.verdict == :level
@@ -160,71 +128,73 @@ test "a late leak that has stopped is reported for about as long again as it ran
   expect watch(stopped + hours, hour => 100 * (hour - 1000).clamp(0, hours)).current_leak() is none
 }
 
-fn slow_climb_then_jump(hour: Int) -> Int {
-  if hour < 10_000 { hour } else { 50_000 }
+// The floor scatters by 20 MB, and then leaks 10 MB an hour, which gives it 70 hours.
+test "a leak after 30 healthy days is found within 15 hours, and its range holds the true time" {
+  var rng = random.new(each(0..20))
+  var detector = Detector.new(dawn, Settings { block: 1h, tolerance_per_hour: 1000.0 })
+  for hour in 0..=790 {
+    detector.add(dawn + hour * 1h, 290_000 + 10_000 * max(hour - 720, 0) + rng.below(20_000))
+    if hour >= 735 { expect detector.current_leak() is not none }
+    if hour == 744 {
+      expect detector.leak_projection(1_000_000) is some(:expected(range))
+        and range.earliest <= dawn + 790h <= range.latest
+    }
+  }
 }
 
-test "the whole record's projection is reached once the current floor is at the limit" {
-  detector = watch(10_100, slow_climb_then_jump)
-  expect detector.trend().verdict == :climbing and detector.current_leak() is none
-  expect detector.projection(each(20_000, 50_000)) == :reached
-}
+test "16 floors that each rise faster than the tolerance are a leak, after any past" (seed: Int) {
+  var rng = random.new(seed)
+  width = 1 + draw_size(edit rng, 36)
+  tolerance = draw_size(edit rng, 30)
+  var detector =
+    Detector.new(dawn, Settings { block: width * 1us, tolerance_per_hour: F64(tolerance) })
 
-test "a jump over the limit isn't judged until its block is finished" {
-  expect watch(10_000, slow_climb_then_jump).projection(20_000) == due_at(20_000)
-  expect watch(10_001, slow_climb_then_jump).projection(20_000) == :reached
-}
-
-test "one step over the limit gets no projection, since there's no significant climb" {
-  detector = watch(199, hour => if hour < 50 { 1000 } else { 5000 })
-  expect detector.projection(2000) is none and detector.leak_projection(2000) is none
-}
-
-test "a limit that's just over the current floor may be reached at once" {
-  expect watch(10_100, slow_climb_then_jump).projection(50_001)
-    == range_of_hours(10_100.0, 50_001, 50_001)
-}
-
-test "a jump that only the narrow views show brings both earliest times forward" {
-  (last_hour, expected) = each(
-    (8250, due_at(19_000)),
-    (8251, range_of_hours(9000.0, 19_000, 19_000)),
-    (8500, range_of_hours(9000.0, 19_000, 19_000)),
-    (8999, range_of_hours(9000.0, 19_000, 19_000)),
-    (9001, Projection.reached),
-  )
-
-  detector = watch(last_hour, hour => 100 * hour + (if hour >= 8250 { 1_000_000 } else { 0 }))
-  expect detector.projection(1_900_000) == expected
-  expect detector.leak_projection(1_900_000) == expected
-}
-
-fn speed_up(hour: Int) -> Int {
-  if hour <= 40 { 500 * hour } else { 20_000 + 1000 * (hour - 40) + hour % 2 * 500 }
-}
-
-test "eight floors that each rise bring the earliest time forward, at their own pace" {
-  detector = watch(48, speed_up)
-  expect detector.projection(120_000) == range_of_hours(139.5, 240, 240)
-  expect detector.leak_projection(120_000) == range_of_hours(139.5, 240, 240)
-}
-
-test "a tie among the last eight floors leaves their pace out" {
-  detector = watch(48, hour => speed_up(if hour == 44 { 43 } else { hour }))
-  expect detector.projection(120_000) == range_of_hours(232.0, 240, 240)
-  expect detector.leak_projection(120_000) == range_of_hours(232.0, 240, 240)
-}
-
-test "failed readings that are given as 0 are believed, and hide a leak unless they're left out" {
-  var believed = Detector.new(at_hour(0), hourly_settings)
-  var left_out = Detector.new(at_hour(0), hourly_settings)
-  for hour in 0..=1500 {
-    has_failed = hour % 12 == 11
-    value = 100_000 + 100 * hour + 7919 * hour % 10_000
-    believed.add(at_hour(hour), if has_failed { 0 } else { value })
-    if not has_failed { left_out.add(at_hour(hour), value) }
+  var block = draw_size(edit rng, 59) / width
+  for _ in 0..rng.below(200) {
+    detector.add(dawn + block * width * 1us, rng.between(-1, 1) * draw_size(edit rng, 62))
+    block += 1 + draw_size(edit rng, 12)
   }
 
-  expect believed.trend().verdict == :level and believed.current_leak() is none
-  expect left_out.trend().verdict == :climbing and stretch_of(left_out) == (32h, 32, at_hour(451))
+  // Each rise is the least that's faster than the tolerance, or now and then far more.
+  var micros = block * width, value = rng.between(-1, 1) * draw_size(edit rng, 62)
+  for _ in 0..16 {
+    detector.add(dawn + micros * 1us, value)
+    block += 1 + draw_size(edit rng, 3)
+    wait = block * width + rng.below(width) - micros
+    micros += wait
+    value += Int(i128(tolerance) * wait / 3_600_000_000) + 1
+    if rng.below(8) == 0 { value += draw_size(edit rng, 50) }
+  }
+
+  detector.add(dawn + micros * 1us, Int.min_value())
+  expect detector.current_leak() is some(leak) and leak.slope.low > F64(tolerance)
+
+  detector.dismiss_before(dawn + (micros + rng.between(-1, 1) * draw_size(edit rng, 44)) * 1us)
+  expect detector.current_leak() is some(kept) and kept.slope.low > F64(tolerance)
+}
+
+test "neither taller peaks nor one step is a leak, even at a tolerance of zero" (seed: Int) {
+  var rng = random.new(seed)
+  var detector = Detector.new(dawn, Settings { block: 10m, tolerance_per_hour: 0.0 })
+  step = rng.between(-1, 2) * draw_size(edit rng, 40)
+  step_at = rng.below(1500)
+  growth = draw_size(edit rng, 30)
+  for minute in 0..1500 {
+    garbage = minute % 7 * (minute * growth + rng.below(1000))
+    detector.add(dawn + minute * 1m, garbage + (if minute < step_at { 0 } else { step }))
+    if minute % 10 == 0 { expect detector.current_leak() is none }
+  }
+}
+
+test "a leak from the least value to the greatest, across the whole calendar, has finite slopes" {
+  var detector =
+    Detector.new(dawn, Settings { block: each(1us, (1 << 56) * 1us), tolerance_per_hour: 0.0 })
+  for step in 0..16 {
+    detector.add(dawn + step * (1 << 56) * 1us, Int(i128(Int.min_value()) + i128(step) * (1 << 60)))
+  }
+
+  detector.add(end_of_calendar, Int.max_value())
+  expect detector.current_leak() is some(leak) and leak.slope.median.is_near(16.0 * 3600e6, 1.0)
+  expect detector.leak_projection(Int.max_value()) is some(:expected(range))
+    and end_of_calendar - range.earliest < 1s
 }
