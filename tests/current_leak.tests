@@ -2,7 +2,9 @@
 
 import random
 import risingfloor { Detector, Settings, Significance, Trend, end_of_calendar }
-import ../helpers { at_hour, dawn, draw_size, hourly_settings, late_leak, straight_leak, watch }
+import ../helpers {
+  at_hour, dawn, draw_size, due_at, hourly_settings, late_leak, straight_leak, watch,
+}
 
 test "a leak after 10,000 healthy hours is found in twelve" {
   expect watch(10_011, late_leak).current_leak() is none
@@ -27,6 +29,19 @@ test "a restart ends the leak" {
   detector.restart(at_hour(10_017))
   expect detector.views().count(view => view.floors.is_empty()) == 12
   expect detector.current_leak() is none
+}
+
+test "a restart may be dated before the last one, and the readings from then on are judged" {
+  var detector = watch(100, hour => 100 * hour)
+  detector.restart(at_hour(500))
+  detector.add(at_hour(500), 7)
+
+  detector.restart(at_hour(200))
+  for hour in 200..=216 { detector.add(at_hour(hour), 100 * hour) }
+  expect detector.trend().verdict == :climbing
+  expect detector.current_leak() == straight_leak(1h, 16, 200, 100.0)
+  expect detector.projection(30_000) == due_at(300)
+  expect detector.leak_projection(30_000) == due_at(300)
 }
 
 test "a leak needs 16 finished floors, though a verdict doesn't" {

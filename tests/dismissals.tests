@@ -144,6 +144,21 @@ test "a steady leak that's dismissed as it's mended ends with the first floor th
   expect detector.current_leak() is none and detector.trend().verdict == :level
 }
 
+fn partly_mended_leak(hour: Int) -> Int { 1000 * min(hour, 100) + 11 * max(hour - 100, 0) }
+
+test "a leak that's only partly mended keeps its old pace for some blocks after a dismissal" {
+  var detector = watch(105, partly_mended_leak)
+  detector.dismiss_before(at_hour(100))
+  expect stretch_of(detector) == (1h, 16, at_hour(89))
+  expect detector.current_leak()?.slope.median == 1000.0
+  expect detector.leak_projection(111_000) is some(:expected(range))
+    and range.likely == at_hour(111)
+
+  for hour in 106..=116 { detector.add(at_hour(hour), partly_mended_leak(hour)) }
+  expect detector.current_leak() == straight_leak(1h, 16, 100, 11.0)
+  expect detector.leak_projection(111_000) == due_at(1100)
+}
+
 test "one rise among the last 16 floors that's within the tolerance lets them be dismissed" {
   slow_hour = each(84..=100)
   rise = each(10, 11)
@@ -178,6 +193,15 @@ test "a dismissal that's dated ahead hides a leak, but doesn't get it called lev
 
   // That's in the newest reading's own block.
   detector.dismiss_before(at_hour(8801) - 1m)
+  expect detector.current_leak() is none and detector.trend().verdict == :level
+}
+
+test "one reading in the block of a dismissal that was dated ahead gets the leak called level" {
+  var detector = watch(8800, uneven_late_leak)
+  detector.dismiss_before(at_hour(9760))
+  expect detector.current_leak() is none and detector.trend().verdict == :undecided
+
+  detector.add(at_hour(9760), 5000)
   expect detector.current_leak() is none and detector.trend().verdict == :level
 }
 

@@ -1,8 +1,8 @@
 // Tests the readings that README.md warns of, which get an answer that isn't true of the program.
 
 import random
-import risingfloor { Detector, Settings }
-import ../helpers { at_hour, dawn, hourly_settings, stretch_of }
+import risingfloor { Detector, Projection, Settings }
+import ../helpers { at_hour, dawn, due_at, hourly_settings, stretch_of, watch }
 
 test "failed readings that are given as 0 are believed, and hide a leak unless they're left out" {
   var believed = Detector.new(at_hour(0), hourly_settings)
@@ -39,4 +39,39 @@ test "a step between two noisy stretches can be a leak, unless the tolerance cov
   }
 
   expect alarmed == (tolerance_per_hour == 0.0)
+}
+
+fn crash_loop(hour: Int) -> Int { 1000 + 1000 * (hour % 12) }
+
+test "a program that keeps crashing is called level, unless its restart is declared" {
+  var detector = watch(1000, crash_loop)
+  expect detector.trend().verdict == :level and detector.current_leak() is none
+
+  detector.restart(at_hour(996))
+  for hour in 996..=1004 { detector.add(at_hour(hour), crash_loop(hour)) }
+  expect detector.trend().verdict == :climbing and detector.current_leak() is none
+  expect detector.projection(12_000) == due_at(1007)
+}
+
+fn leak_from_hour_1000(hour: Int) -> Int { 1000 + 100 * max(hour - 1000, 0) }
+
+test "two readings from the future hide a leak until a restart" {
+  var detector = Detector.new(at_hour(0), hourly_settings)
+  for hour in [9000, 9001] { detector.add(at_hour(hour), 1000) }
+  for hour in 0..=1300 { detector.add(at_hour(hour), leak_from_hour_1000(hour)) }
+  expect detector.trend().verdict == :undecided and detector.current_leak() is none
+
+  detector.restart(at_hour(1301))
+  for hour in 1301..=1317 { detector.add(at_hour(hour), leak_from_hour_1000(hour)) }
+  expect stretch_of(detector) == (1h, 16, at_hour(1301))
+  expect detector.projection(41_000) == due_at(1400)
+  expect detector.leak_projection(41_000) == due_at(1400)
+}
+
+test "a block that misses its trough makes both projections reached, until the next one finishes" {
+  (last_hour, expected) =
+    each((1000, due_at(2000)), (1001, Projection.reached), (1002, due_at(2000)))
+  detector = watch(last_hour, hour => if hour == 1000 { 500_000 } else { 100 * hour })
+  expect detector.projection(200_000) == expected
+  expect detector.leak_projection(200_000) == expected
 }

@@ -1,7 +1,7 @@
 // Tests both projections on records whose times can be worked out by hand.
 
 import risingfloor { Projection }
-import ../helpers { due_at, late_leak, range_of_hours, watch }
+import ../helpers { at_hour, due_at, late_leak, range_of_hours, watch }
 
 test "a late leak is projected from its own stretch" {
   detector = watch(10_016, late_leak)
@@ -89,4 +89,12 @@ test "a tie among the last eight floors leaves their pace out" {
   detector = watch(48, hour => speed_up(if hour == 44 { 43 } else { hour }))
   expect detector.projection(120_000) == range_of_hours(232.0, 240, 240)
   expect detector.leak_projection(120_000) == range_of_hours(232.0, 240, 240)
+}
+
+// The floor meets the limit at hour 100.
+test "a leak that keeps speeding up gets there before the earliest time" {
+  detector = watch(50, hour => 10 * hour * hour)
+  for found in [detector.projection(100_000), detector.leak_projection(100_000)] {
+    expect found is some(:expected(range)) and at_hour(128) < range.earliest < at_hour(129)
+  }
 }
