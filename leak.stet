@@ -6,7 +6,7 @@ import ./pairs { count_pairs, passes_test }
 import ./record { Reading, Width }
 import ./slope { Slope, are_in_order, estimate, median_slope, rounding, slope_between }
 import ./trend { Tolerance }
-import ./view { View }
+import ./view { View, current_floor, last_finished }
 
 // The stretch of floors that shows a leak most strongly.
 pub data Leak {
@@ -31,14 +31,6 @@ pub fn Stretch.summary(self) -> Leak {
   claim result.first_floor_at == @floors[0].at and identical(result.slope, @slope)
 
   Leak { width: @width, blocks: @floors.size, first_floor_at: @floors[0].at, slope: @slope }
-}
-
-// The narrowest view's newest finished floor.
-pub fn current_floor(views: [View]) -> Reading? {
-  claim (result is not none) == (views.size > 0 and views[0].floors.size >= 2)
-  claim if result is some(floor) { floor == views[0].floors[views[0].floors.size - 2] }
-
-  (try views.first()).finished_floors().last()
 }
 
 // A stretch that begins before this time is passed over. It's the dismissal's time, except that
@@ -163,14 +155,6 @@ pub spec fn any_leak(views: [View], tolerance: Tolerance, cutoff: Moment?) -> Bo
 
 pub spec fn ends_in_leak(view: View, size: Int, current: Reading, tolerance: Tolerance) -> Bool {
   0 <= size < view.floors.size and shows_leak(last_finished(view, size), current, tolerance)
-}
-
-pub spec fn last_finished(view: View, size: Int) -> [Reading] {
-  if 0 <= size < view.floors.size {
-    view.floors[view.floors.size - 1 - size..view.floors.size - 1]
-  } else {
-    []
-  }
 }
 
 // The narrowest view's last 16 finished floors each rise faster than the tolerance.

@@ -1,14 +1,14 @@
 // States the harms that must never happen, in terms of readings and floors and without the
 // significance test. This file is only here for its proofs.
 
-import ./leak { last_finished, shows_leak }
+import ./leak { shows_leak }
 import ./pairs { is_significant, passes_test, rising_pairs }
 import ./record { Grid, MaxBlocks, Width, are_floors_of, block_of, doubled_to_fit, used_blocks }
 import ./risingfloor { Detector, Reading, Significance, Tolerance, Trend }
 import ./slope { are_in_order, median_slope, never_rise }
 import ./steepness { each_rises_faster, every_pair_rises_faster, steep_pairs_give_a_steep_slope }
 import ./trend { ends_on_highest }
-import ./view { View, are_newest_floors_of, has_widths }
+import ./view { View, are_newest_floors_of, current_floor, has_widths, last_finished }
 
 // If the readings never go under some baseline, and come back to it in each finished block, then
 // no peaks at all can make the verdict climbing or get a time projected.
@@ -43,7 +43,7 @@ pub proof fn taller_peaks_leave_the_whole_record(detector: Detector, taller: Det
   }
 
   claim (taller.projection(limit) is none) == (detector.projection(limit) is none)
-  claim if leak.current_floor(taller.views()) == leak.current_floor(detector.views()) {
+  claim if current_floor(taller.views()) == current_floor(detector.views()) {
     taller.projection(limit) == detector.projection(limit)
   }
 
@@ -53,7 +53,7 @@ pub proof fn taller_peaks_leave_the_whole_record(detector: Detector, taller: Det
     after.likely == before.likely and after.latest == before.latest
   }
 
-  first = Grid { start: detector.start(), width: detector.settings.block }
+  first = detector.first_grid()
   only_times_decide_the_width(
     first,
     detector.readings(),
@@ -216,7 +216,7 @@ pub proof fn a_projected_leak_passes_the_test(detector: Detector, limit: Int) {
 
 // Whatever a projection is drawn from, it can't leave time for what has already happened.
 pub proof fn no_time_is_left_at_the_limit(detector: Detector, limit: Int) {
-  require leak.current_floor(detector.views()) is some(current) and current.value >= limit
+  require current_floor(detector.views()) is some(current) and current.value >= limit
   claim detector.projection(limit) is not some(:expected(_))
   claim detector.leak_projection(limit) is not some(:expected(_))
 }
@@ -345,7 +345,7 @@ pub data Baseline { before: Int, step_at: Moment, after: Int }
 // If the readings never go under a baseline with one step, and come back to it in each finished
 // block of the first width, then no peaks at all can make a current leak.
 pub proof fn peaks_and_one_step_are_no_leak(detector: Detector, baseline: Baseline, limit: Int) {
-  spec first = Grid { start: detector.start(), width: detector.settings.block }
+  spec first = detector.first_grid()
 
   require rest_on(detector.readings(), baseline, first)
 
@@ -359,7 +359,7 @@ pub proof fn peaks_and_one_step_are_no_leak(detector: Detector, baseline: Baseli
     floors_follow_troughs(view, detector.readings(), baseline, wide)
   }
 
-  if leak.current_floor(detector.views()) is some(current) {
+  if current_floor(detector.views()) is some(current) {
     tolerance = detector.settings.tolerance_per_hour
     prove every view in detector.views() {
       every size in [16, 24, 32] { not leak.ends_in_leak(view, size, current, tolerance) }

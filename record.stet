@@ -24,15 +24,16 @@ BeforeStart is Shown {
 
 pub type Record {
   pub readonly grid: Grid,
+
+  // The grid before any join.
+  pub readonly first_grid: Grid,
   pub readonly max_blocks: MaxBlocks,
 
   // A block that has no readings has no entry, so a gap takes no room.
   pub readonly floors: List<Reading>,
 
-  // Every reading that was accepted, and the grid before any join. Only the proofs see these, and
-  // they take no memory.
+  // Every reading that was accepted. Only the proofs see these, and they take no memory.
   pub readonly readings: ProofOnly<List<Reading>>,
-  pub readonly first_grid: ProofOnly<Grid>,
 }
   claim are_floors_of(@floors, @readings, @grid)
   claim every reading in @readings { reading.at >= @grid.start }
@@ -44,7 +45,7 @@ pub fn Record.new(grid: Grid, max_blocks: MaxBlocks) -> Record {
   claim result.grid == grid and result.first_grid == grid and result.max_blocks == max_blocks
   claim result.floors.is_empty() and result.readings.is_empty()
 
-  Record { grid, max_blocks, floors: [], readings: proof_only([]), first_grid: proof_only(grid) }
+  Record { grid, first_grid: grid, max_blocks, floors: [], readings: proof_only([]) }
 }
 
 // Readings may come in any order, since a late one still belongs to just one block.

@@ -50,12 +50,12 @@ pub data Settings {
 pub type Detector {
   pub readonly settings: Settings,
   record: Record,
-  recent: List<View>,
+  views: List<View>,
   dismissal: Moment? = none,
 }
   claim @record.max_blocks == @settings.max_blocks
   claim @record.first_grid == Grid { start: @record.grid.start, width: @settings.block }
-  claim view.are_views_of(@recent, @record.readings, @record.first_grid)
+  claim view.are_views_of(@views, @record.readings, @record.first_grid)
 
 // Begins a record at `start`, which is where the first block begins.
 pub fn Detector.new(start: Moment, settings: Settings) -> Detector {
@@ -63,11 +63,11 @@ pub fn Detector.new(start: Moment, settings: Settings) -> Detector {
   claim result.readings().is_empty() and result.floors().is_empty()
   claim result.block_width() == settings.block and result.dismissed_before() is none
 
-  grid = Grid { start, width: settings.block }
+  first_grid = Grid { start, width: settings.block }
   Detector {
     settings,
-    record: Record.new(grid, settings.max_blocks),
-    recent: view.empty_views(grid),
+    record: Record.new(first_grid, settings.max_blocks),
+    views: view.empty_views(first_grid),
   }
 }
 
@@ -87,10 +87,9 @@ pub fn Detector.add(edit self, at: Moment, value: Int) fails BeforeStart {
   }
 
   reading = Reading { at, value }
-  first_grid = Grid { start: @start(), width: @settings.block }
   earlier = @record.readings
   @record.add(reading)
-  view.add_to_views(edit @recent, reading, first_grid, earlier)
+  view.add_to_views(edit @views, reading, @record.first_grid, earlier)
 }
 
 // Declares that the watched program restarted at `at`. This forgets every reading so far and any
@@ -129,7 +128,7 @@ pub fn Detector.trend(self) -> Trend {
 
   whole = trend.judge(@finished_floors(), @settings.significance, @settings.tolerance_per_hour)
   if whole.verdict != :level { return whole }
-  leaking = leak.strongest_stretch(@recent, @settings.tolerance_per_hour, @reached_dismissal())
+  leaking = leak.strongest_stretch(@views, @settings.tolerance_per_hour, @reached_dismissal())
   if leaking is none { whole } else { Trend { ..whole, verdict: :undecided } }
 }
 
@@ -138,9 +137,8 @@ fn Detector.reached_dismissal(self) -> Moment? {
   claim result == if @is_dismissed_ahead() { none } else { @dismissal }
 
   at = try @dismissal
-  newest = try @recent[0].floors.last()
-  first_grid = Grid { start: @start(), width: @settings.block }
-  if first_grid.block_at(at) <= first_grid.block_at(newest.at) { at } else { none }
+  newest = try @views[0].floors.last()
+  if @record.first_grid.block_at(at) <= @record.first_grid.block_at(newest.at) { at } else { none }
 }
 
 // Projects when the floor will reach `limit`, or returns none unless the verdict is climbing. The
@@ -151,7 +149,7 @@ pub fn Detector.projection(self, limit: Int) -> Projection? {
   claim terminates
   claim (result is not none) == pairs.passes_test(judged, @settings.significance)
   claim if result is some(found) {
-    leak.current_floor(@views()) is some(current)
+    view.current_floor(@views()) is some(current)
       and (found is :reached) == (judged[judged.size - 1].value >= limit or current.value >= limit)
   }
 
@@ -169,7 +167,7 @@ pub fn Detector.projection(self, limit: Int) -> Projection? {
   // However old the floors that it's drawn from, a range allows for where the floor is now, and for
   // the pace of eight that keep rising.
   claim if result is some(:expected(range)) {
-    leak.current_floor(@views()) is some(current)
+    view.current_floor(@views()) is some(current)
       and slope.estimate(judged, @settings.significance) is some(bounds)
       and range.earliest <= projection.crossing([current], bounds.high, limit)
   }
@@ -181,8 +179,8 @@ pub fn Detector.projection(self, limit: Int) -> Projection? {
   whole = trend.judge(@finished_floors(), @settings.significance, @settings.tolerance_per_hour)
   if whole.verdict != :climbing { return none }
   rate = whole.slope else panic("floors that climb have a slope")
-  proof view.the_narrowest_view_is_up_to_date(@recent[0].floors, @record)
-  current = leak.current_floor(@recent) else panic("a finished block has a current floor")
+  proof view.the_narrowest_view_is_up_to_date(@views[0].floors, @record)
+  current = view.current_floor(@views) else panic("a finished block has a current floor")
   projection.project(@finished_floors(), rate, @finished_floors(), current, limit)
 }
 
@@ -199,7 +197,7 @@ pub fn Detector.current_leak(self) -> Leak? {
     }
   }
 
-  (try leak.strongest_stretch(@recent, @settings.tolerance_per_hour, @dismissal)).summary()
+  (try leak.strongest_stretch(@views, @settings.tolerance_per_hour, @dismissal)).summary()
 }
 
 // Projects when the current leak will take the floor to `limit`, or returns none if there's no
@@ -207,17 +205,17 @@ pub fn Detector.current_leak(self) -> Leak? {
 pub fn Detector.leak_projection(self, limit: Int) -> Projection? {
   claim (result is none) == (@current_leak() is none)
   claim if result is some(found) {
-    leak.current_floor(@views()) is some(current)
+    view.current_floor(@views()) is some(current)
       and (found is :reached) == (current.value >= limit)
   }
 
   claim if result is some(:expected(range)) {
-    leak.current_floor(@views()) is some(current)
+    view.current_floor(@views()) is some(current)
       and current.at <= range.earliest <= range.likely <= range.latest
   }
 
   claim if result is some(:expected(range)) {
-    leak.current_floor(@views()) is some(current)
+    view.current_floor(@views()) is some(current)
       and @current_leak() is some(found)
       and range.earliest <= projection.crossing([current], found.slope.high, limit)
   }
@@ -226,9 +224,9 @@ pub fn Detector.leak_projection(self, limit: Int) -> Projection? {
     projection.allows_for_last_eight(range, @views()[0].finished_floors(), limit)
   }
 
-  stretch = try leak.strongest_stretch(@recent, @settings.tolerance_per_hour, @dismissal)
-  current = leak.current_floor(@recent) else panic("a leak has a current floor")
-  projection.project(stretch.floors, stretch.slope, @recent[0].finished_floors(), current, limit)
+  stretch = try leak.strongest_stretch(@views, @settings.tolerance_per_hour, @dismissal)
+  current = view.current_floor(@views) else panic("a leak has a current floor")
+  projection.project(stretch.floors, stretch.slope, @views[0].finished_floors(), current, limit)
 }
 
 // When the current record began.
@@ -253,8 +251,7 @@ pub fn Detector.finished_floors(self) -> [Reading] {
 // How wide each block is now. That's the first width, doubled just often enough for the readings to
 // fit in `max_blocks` blocks.
 pub fn Detector.block_width(self) -> Width {
-  spec first = Grid { start: @start(), width: @settings.block }
-  claim result == record.doubled_to_fit(first, @readings(), @settings.max_blocks).width
+  claim result == record.doubled_to_fit(@first_grid(), @readings(), @settings.max_blocks).width
 
   // So joining never leaves too few blocks for a verdict.
   claim result == @settings.block or 2 * @floors().size > @settings.max_blocks
@@ -266,19 +263,22 @@ pub fn Detector.block_width(self) -> Width {
 // The floors of the newest 33 blocks that have a reading, at 1, 2, 4 and so on up to 2,048 times
 // the first width. A width that's too long for the calendar has no view.
 pub fn Detector.views(self) -> [View] {
-  claim view.are_views_of(result, @readings(), Grid { start: @start(), width: @settings.block })
+  claim view.are_views_of(result, @readings(), @first_grid())
 
-  @recent
+  @views
 }
 
 // Every reading that the current record has accepted. This is only for claims.
 pub spec fn Detector.readings(self) -> [Reading] { @record.readings }
 
+// The blocks of the first width, counted from the record's start. This is only for claims.
+internal spec fn Detector.first_grid(self) -> Grid { @record.first_grid }
+
 // The dismissal is in a later block of the first width than every reading. This is only for claims.
 pub spec fn Detector.is_dismissed_ahead(self) -> Bool {
-  first = Grid { start: @start(), width: @settings.block }
   @dismissal is some(at) and every reading in @readings() {
-    record.block_of(reading, first) < record.block_of(Reading { at, value: 0 }, first)
+    record.block_of(reading, @first_grid())
+      < record.block_of(Reading { at, value: 0 }, @first_grid())
   }
 }
 

@@ -18,6 +18,14 @@ pub data View { width: Width, floors: List<Reading> }
 // The newest block is left out, as in the whole record.
 pub fn View.finished_floors(self) -> [Reading] { @floors[..max(@floors.size - 1, 0)] }
 
+// The narrowest view's newest finished floor.
+pub fn current_floor(views: [View]) -> Reading? {
+  claim (result is not none) == (views.size > 0 and views[0].floors.size >= 2)
+  claim if result is some(floor) { floor == views[0].floors[views[0].floors.size - 2] }
+
+  (try views.first()).finished_floors().last()
+}
+
 pub fn empty_views(first_grid: Grid) -> List<View> {
   claim are_views_of(result, [], first_grid)
 
@@ -65,6 +73,15 @@ fn keep_newest(
 pub spec fn are_views_of(views: [View], readings: [Reading], first_grid: Grid) -> Bool {
   has_widths(views, first_grid.width) and every view in views {
     are_newest_floors_of(view.floors, readings, Grid { ..first_grid, width: view.width })
+  }
+}
+
+// The view's last `size` finished floors, or none at all if it has fewer.
+pub spec fn last_finished(view: View, size: Int) -> [Reading] {
+  if 0 <= size < view.floors.size {
+    view.floors[view.floors.size - 1 - size..view.floors.size - 1]
+  } else {
+    []
   }
 }
 
