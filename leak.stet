@@ -21,7 +21,7 @@ pub data Leak {
   slope: Slope,
 }
 
-// The last finished floors of one view.
+// The last 16, 24 or 32 finished floors of one view. Any other floors in a row are just a run.
 pub data Stretch { width: Width, floors: List<Reading>, slope: Slope } where 16 <= floors.size <= 32
 
 const stretch_sizes = [16, 24, 32]

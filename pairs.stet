@@ -33,7 +33,7 @@ pub fn count_pairs(floors: [Reading]) -> Pairs {
 }
 
 // Whether the pairs among `blocks` floors show a steady climb. The usual test leaves ties out, but
-// then one step between two flat stretches would pass it, so here they count against a climb.
+// then one step between two flat periods would pass it, so here they count against a climb.
 internal fn Pairs.show_climb(self, blocks: Size, significance: Significance) -> Bool {
   proved require blocks <= 1024
 
@@ -43,9 +43,9 @@ internal fn Pairs.show_climb(self, blocks: Size, significance: Significance) -> 
 // Whether the floors from some point onward would pass the test by themselves.
 pub fn ends_in_climb(floors: [Reading], significance: Significance) -> Bool {
   proved require floors.size <= 1024
-  claim result == last_stretch_passes(floors, significance)
+  claim result == a_last_run_passes(floors, significance)
 
-  // Each stretch is the one before it and one older floor, so no pair is counted twice.
+  // Each run is the one before it and one older floor, so no pair is counted twice.
   var rising = 0
   for from, oldest in reverse floors {
     invariant rising == rising_pairs(floors[from..]) and rising <= 1024 * (floors.size - from)
@@ -86,7 +86,7 @@ pub spec fn passes_test(floors: [Reading], significance: Significance) -> Bool {
   excess > 0 and 18 * excess * excess >= z * z * n * (n - 1) * (2 * n + 5)
 }
 
-pub spec fn last_stretch_passes(floors: [Reading], significance: Significance) -> Bool {
+pub spec fn a_last_run_passes(floors: [Reading], significance: Significance) -> Bool {
   any from in 0..floors.size { passes_test(floors[from..], significance) }
 }
 

@@ -24,7 +24,7 @@ test "a fall isn't a climb" {
   expect not shows_climb(List.filled_by(64, i => -i), :one_in_40)
 }
 
-test "floors end in a climb just when one of their last stretches passes the test" (
+test "floors end in a climb just when one of their last runs passes the test" (
   seed: Int,
   significance: Significance,
 ) {

@@ -84,7 +84,7 @@ fn widen_to_recent_pace(rate: Slope, floors: [Reading]) -> Slope {
   for count in [8, 16, 32, 64, 128, 256, 512] {
     if count >= floors.size { break }
 
-    // Each stretch is another chance, so a looser bound would often widen the range for noise.
+    // Each run is another chance, so a looser bound would often widen the range for noise.
     recent = estimate(floors.last_items(count), :one_in_1000) else panic("eight floors are enough")
     if recent.low > rate.median * (1.0 + rounding) { pace.high = max(pace.high, recent.high) }
     if recent.high < rate.median * (1.0 - rounding) { pace.low = min(pace.low, recent.low) }

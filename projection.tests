@@ -41,7 +41,7 @@ test "a climb that has stopped may never reach the limit" {
     and range.latest == end_of_calendar
 }
 
-test "a faster pace is seen by a long stretch, when the shorter ones miss it" {
+test "a faster pace is seen by a long run, when the shorter ones miss it" {
   count = each(32, 64, 128, 256, 512)
   floors = hourly(List.filled_by(count + 1, hour => 10 * hour + 990 * min(hour, count / 2)))
   expect widen_to_recent_pace(ten_an_hour, floors[1..]) == ten_an_hour

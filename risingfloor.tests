@@ -115,7 +115,7 @@ test "the range holds the true time, for a leak whose floor scatters" {
   expect held >= 196
 }
 
-test "a leak that begins after a healthy stretch isn't projected too late" {
+test "a leak that begins after a healthy period isn't projected too late" {
   var detector = detector_with(1h)
   for hour in 0..50 { detector.add(start + hour * 1h, 5000 + hour * 37 % 11) }
   for hour in 50..64 { detector.add(start + hour * 1h, 1000 * (hour - 44)) }

@@ -2,7 +2,7 @@
 
 must not panic
 
-import ./pairs { Pairs, Significance, count_pairs, ends_in_climb, last_stretch_passes, passes_test }
+import ./pairs { Pairs, Significance, count_pairs, ends_in_climb, a_last_run_passes, passes_test }
 import ./record { Reading }
 import ./slope { Slope }
 
@@ -53,8 +53,7 @@ pub fn judge(floors: [Reading], significance: Significance, tolerance: Tolerance
 fn may_have_begun_to_climb(floors: [Reading]) -> Bool {
   proved require floors.size <= 1024
 
-  // Each stretch that's tried is another chance, so a looser test would often find a climb in
-  // noise.
+  // Each run that's tried is another chance, so a looser test would often find a climb in noise.
   ends_on_new_high(floors) or ends_in_climb(floors, :one_in_1000)
 }
 
@@ -69,7 +68,7 @@ pub spec fn is_within(estimate: Slope?, tolerance: Tolerance) -> Bool {
 
 pub spec fn show_no_climb(floors: [Reading], significance: Significance) -> Bool {
   not passes_test(floors, significance)
-    and not last_stretch_passes(floors, :one_in_1000)
+    and not a_last_run_passes(floors, :one_in_1000)
     and not ends_on_highest(floors)
 }
 

@@ -22,7 +22,7 @@ test "scattered floors are level only once they rule out more than the tolerance
   expect verdict_of(scattered, 0.1) == :undecided
 }
 
-test "a leak that begins after a long flat stretch is never level, and is found in the end" {
+test "a leak that begins after a long flat period is never level, and is found in the end" {
   flat_then_rising = List.filled_by(64, hour => max(hour - 31, 0))
   expect verdict_of(flat_then_rising[..32]) == :level
   for hours in 33..64 { expect verdict_of(flat_then_rising[..hours]) != :level }

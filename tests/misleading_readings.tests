@@ -29,7 +29,7 @@ test "a daily cycle looks like a leak, unless the first width spans it" {
   expect if block == 24h { alarms == 0 } else { alarms >= 20 }
 }
 
-test "a step between two noisy stretches can be a leak, unless the tolerance covers the noise" {
+test "a step between two noisy periods can be a leak, unless the tolerance covers the noise" {
   tolerance_per_hour = each(0.0, 1000.0)
   var detector = Detector.new(dawn, Settings { block: 1h, tolerance_per_hour })
   var rng = random.new(1), alarmed = false

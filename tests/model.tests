@@ -96,7 +96,7 @@ fn plain_time(floors: [Reading], rate: Fraction, limit: Int) -> Moment {
   max(time, floors[floors.size - 1].at)
 }
 
-// The bounds of each last stretch of 8, 16, 32 and so on that rules out the median of all the
+// The bounds of each last run of 8, 16, 32 and so on that rules out the median of all the
 // floors.
 fn changed_rates(floors: [Reading], median: Fraction) -> List<Fraction> {
   var changed = List<Fraction>(), count = 8
