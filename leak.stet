@@ -2,9 +2,10 @@
 
 must not panic
 
+import ./dismissal { is_no_earlier, passes_over, spares }
 import ./pairs { count_pairs, passes_test }
 import ./record { Reading, Width }
-import ./slope { Slope, are_in_order, estimate, median_slope, rounding, slope_between }
+import ./slope { Slope, are_in_order, estimate, median_slope, rounding }
 import ./trend { Tolerance }
 import ./view { View, current_floor, last_finished }
 
@@ -33,33 +34,13 @@ pub fn Stretch.summary(self) -> Leak {
   Leak { width: @width, blocks: @floors.size, first_floor_at: @floors[0].at, slope: @slope }
 }
 
-// A stretch that begins before this time is passed over. It's the dismissal's time, except that
-// nothing may hide 16 floors that each rise faster than the tolerance (rule 10 in NOTES.md).
-pub fn cutoff_for(views: [View], tolerance: Tolerance, dismissal: Moment?) -> Moment? {
-  claim result
-    == if dismissal is some(at) and ends_in_steep_run(views, tolerance) {
-      some(min(at, last_finished(views[0], 16)[0].at))
-    } else {
-      dismissal
-    }
-
-  at = try dismissal
-  narrowest = views.first() else return at
-  run = narrowest.finished_floors().last_items(16)
-  is_steep = run.size == 16 and every i in 1..16 { slope_between(run[i - 1], run[i]) > tolerance }
-  if is_steep { min(at, run[0].at) } else { at }
-}
-
-// Of the stretches that show a leak and aren't dismissed, returns the one with the highest low
+// Of the stretches that show a leak and aren't passed over, returns the one with the highest low
 // bound.
-pub fn strongest_stretch(views: [View], tolerance: Tolerance, dismissal: Moment?) -> Stretch? {
+pub fn strongest_stretch(views: [View], tolerance: Tolerance, cutoff: Moment?) -> Stretch? {
   proved require every view in views { are_in_order(view.floors) }
-  claim (result is not none) == any_leak(views, tolerance, cutoff_for(views, tolerance, dismissal))
-  claim if result is some(chosen) {
-    is_strongest(chosen, views, tolerance, cutoff_for(views, tolerance, dismissal))
-  }
+  claim (result is not none) == any_leak(views, tolerance, cutoff)
+  claim if result is some(chosen) { is_strongest(chosen, views, tolerance, cutoff) }
 
-  cutoff = cutoff_for(views, tolerance, dismissal)
   leaking = leaking_stretches(views, try current_floor(views), tolerance, cutoff)
   prove every stretch in leaking { 0.0 < stretch.slope.low <= 1e31 }
   prove every other: Stretch {
@@ -90,7 +71,7 @@ fn leaking_stretches(
   claim every view in views {
     every size in stretch_sizes {
       if ends_in_leak(view, size, current, tolerance)
-          and counts(last_finished(view, size), cutoff) {
+          and spares(cutoff, last_finished(view, size)) {
         is_listed(view, size, result)
       }
     }
@@ -102,7 +83,7 @@ fn leaking_stretches(
     for size in stretch_sizes {
       if size > finished.size { break }
       floors = finished.last_items(size)
-      if cutoff is some(at) and floors[0].at < at { continue }
+      if passes_over(cutoff, floors) { continue }
       slope = leak_slope(floors, current, tolerance) else continue
       leaking.push(Stretch { width: view.width, floors, slope })
     }
@@ -148,7 +129,7 @@ fn is_above_median(current: Reading, floors: [Reading]) -> Bool {
 pub spec fn any_leak(views: [View], tolerance: Tolerance, cutoff: Moment?) -> Bool {
   current_floor(views) is some(current) and any view in views {
     any size in [16, 24, 32] {
-      ends_in_leak(view, size, current, tolerance) and counts(last_finished(view, size), cutoff)
+      ends_in_leak(view, size, current, tolerance) and spares(cutoff, last_finished(view, size))
     }
   }
 }
@@ -157,25 +138,13 @@ pub spec fn ends_in_leak(view: View, size: Int, current: Reading, tolerance: Tol
   0 <= size < view.floors.size and shows_leak(last_finished(view, size), current, tolerance)
 }
 
-// The narrowest view's last 16 finished floors each rise faster than the tolerance.
-pub spec fn ends_in_steep_run(views: [View], tolerance: Tolerance) -> Bool {
-  if views.size == 0 { return false }
-  run = last_finished(views[0], 16)
-  run.size == 16 and every i in 1..16 { slope_between(run[i - 1], run[i]) > tolerance }
-}
-
-// The floors aren't passed over, since they begin at or after the cutoff.
-pub spec fn counts(floors: [Reading], cutoff: Moment?) -> Bool {
-  floors.size > 0 and if cutoff is some(at) { floors[0].at >= at }
-}
-
 spec fn is_listed(view: View, size: Int, stretches: [Stretch]) -> Bool {
   any stretch in stretches {
     stretch.width == view.width and stretch.floors == last_finished(view, size)
   }
 }
 
-// It's a stretch of one of the views, with its own slope, and it counts and shows a leak.
+// It's a stretch of one of the views, with its own slope, that shows a leak and is spared.
 pub spec fn is_leaking(
   stretch: Stretch,
   views: [View],
@@ -186,7 +155,7 @@ pub spec fn is_leaking(
     and (any view in views {
       stretch.width == view.width and stretch.floors == last_finished(view, stretch.floors.size)
     })
-    and counts(stretch.floors, cutoff)
+    and spares(cutoff, stretch.floors)
     and identical(estimate(stretch.floors, :one_in_1000), some(stretch.slope))
     and current_floor(views) is some(current)
     and shows_leak(stretch.floors, current, tolerance)
@@ -243,11 +212,6 @@ pub spec fn exceeds_median(current: Reading, floors: [Reading]) -> Bool {
   floors.size > 0 and 2 * current.value > values[(floors.size - 1) / 2] + values[floors.size / 2]
 }
 
-// The cutoff `later` passes over all that `earlier` does.
-pub spec fn is_no_earlier(later: Moment?, earlier: Moment?) -> Bool {
-  if earlier is some(from) { later is some(at) and from <= at }
-}
-
 // A tie goes to the stretch that begins earliest. So a later cutoff that leaves the winner also
 // leaves all that it was tied with, including the highest, and the same one wins again.
 pub proof fn the_winner_wins_again(
@@ -263,7 +227,7 @@ pub proof fn the_winner_wins_again(
     every i in 0..j { views[i].width != views[j].width }
   }
 
-  require is_no_earlier(later, earlier), counts(first.floors, later)
+  require is_no_earlier(later, earlier), spares(later, first.floors)
   require is_strongest(first, views, tolerance, earlier),
     is_strongest(second, views, tolerance, later)
   claim identical(first, second)

@@ -1,6 +1,7 @@
 // States the harms that must never happen, in terms of readings and floors and without the
 // significance test. This file is only here for its proofs.
 
+import ./dismissal { ends_in_steep_run, is_dated_ahead, leak_cutoff, spares }
 import ./leak { shows_leak }
 import ./pairs { is_significant, passes_test, rising_pairs }
 import ./record { Grid, MaxBlocks, Width, are_floors_of, block_of, doubled_to_fit, used_blocks }
@@ -37,8 +38,7 @@ pub proof fn taller_peaks_leave_the_whole_record(detector: Detector, taller: Det
   claim taller.floors() == detector.floors() and taller.block_width() == detector.block_width()
   claim identical(Trend { ..taller.trend(), verdict: detector.trend().verdict }, detector.trend())
   claim (taller.trend().verdict == :climbing) == (detector.trend().verdict == :climbing)
-  claim if (taller.current_leak() is none) == (detector.current_leak() is none)
-      and taller.hides_leak_ahead() == detector.hides_leak_ahead() {
+  claim if taller.leak_rules_out_level() == detector.leak_rules_out_level() {
     taller.trend().verdict == detector.trend().verdict
   }
 
@@ -127,11 +127,7 @@ pub proof fn floors_that_never_rise_are_level(detector: Detector) {
   require never_rise(floors), floors.size >= blocks_needed(detector.settings.significance)
 
   claim detector.trend().verdict
-    == if detector.current_leak() is none and not detector.hides_leak_ahead() {
-      :level
-    } else {
-      :undecided
-    }
+    == if detector.leak_rules_out_level() { :undecided } else { :level }
 
   prove are_in_order(floors)
   a_verdict_needs_enough_blocks(detector)
@@ -189,11 +185,8 @@ pub proof fn a_steep_run_is_a_leak(detector: Detector, limit: Int) {
   steep_floors_show_a_leak(floors, tolerance)
   prove leak.ends_in_leak(narrowest, 16, floors[15], tolerance)
   prove every i in 1..16 { slope.slope_between(floors[i - 1], floors[i]) > tolerance }
-  prove leak.ends_in_steep_run(detector.views(), tolerance)
-  prove leak.counts(
-    floors,
-    leak.cutoff_for(detector.views(), tolerance, detector.dismissed_before()),
-  )
+  prove ends_in_steep_run(detector.views(), tolerance)
+  prove spares(leak_cutoff(detector.dismissed_before(), detector.views(), tolerance), floors)
 }
 
 // The leak's own stretch passes the test, at whatever significance the caller asked for.
@@ -204,11 +197,7 @@ pub proof fn a_projected_leak_passes_the_test(detector: Detector, limit: Int) {
       and passes_test(last_finished(view, found.blocks), detector.settings.significance)
   }
 
-  if leak.strongest_stretch(
-    detector.views(),
-    detector.settings.tolerance_per_hour,
-    detector.dismissed_before(),
-  ) is some(stretch) {
+  if detector.leak_stretch() is some(stretch) {
     prove are_in_order(stretch.floors)
     the_strictest_test_is_enough(stretch.floors, detector.settings.significance)
   }
@@ -257,10 +246,11 @@ pub proof fn a_leak_is_there_without_the_dismissal(detector: Detector, undismiss
   the_readings_decide_the_views(detector, undismissed)
 }
 
-// Nobody can have dealt with a climb in a block that the readings haven't reached.
+// Nobody can have dealt with a climb in a block that has yet to begin.
 pub proof fn a_dismissal_ahead_leaves_the_verdict(detector: Detector, undismissed: Detector) {
   require began_alike(detector, undismissed), detector.readings() == undismissed.readings()
-  require detector.is_dismissed_ahead(), undismissed.dismissed_before() is none
+  require is_dated_ahead(detector.dismissed_before(), detector.readings(), detector.first_grid())
+  require undismissed.dismissed_before() is none
   claim identical(detector.trend(), undismissed.trend())
 
   the_readings_decide_the_views(detector, undismissed)
@@ -314,22 +304,21 @@ proof fn the_readings_decide_the_views(a: Detector, b: Detector) {
 proof fn the_same_stretch_is_chosen(detector: Detector, at: Moment) {
   spec views = detector.views()
   spec tolerance = detector.settings.tolerance_per_hour
-  spec in_force = detector.dismissed_before()
+  spec earlier = leak_cutoff(detector.dismissed_before(), views, tolerance)
+  spec later = leak_cutoff(at, views, tolerance)
 
   require dismisses_no_less(at, detector)
   require detector.current_leak() is some(found) and found.first_floor_at >= at
 
   claim identical(
-    leak.strongest_stretch(views, tolerance, at),
-    leak.strongest_stretch(views, tolerance, in_force),
+    leak.strongest_stretch(views, tolerance, later),
+    leak.strongest_stretch(views, tolerance, earlier),
   )
 
   prove every view in views { are_in_order(view.floors) }
-  earlier = leak.cutoff_for(views, tolerance, in_force)
-  later = leak.cutoff_for(views, tolerance, at)
-  if leak.strongest_stretch(views, tolerance, in_force) is some(first) {
-    prove leak.counts(first.floors, later)
-    if leak.strongest_stretch(views, tolerance, at) is some(second) {
+  if leak.strongest_stretch(views, tolerance, earlier) is some(first) {
+    prove spares(later, first.floors)
+    if leak.strongest_stretch(views, tolerance, later) is some(second) {
       leak.the_winner_wins_again(first, second, views, tolerance, earlier, later)
     }
   }

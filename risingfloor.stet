@@ -5,6 +5,7 @@ pub module
 
 must not panic
 
+import ./dismissal
 import ./leak
 import ./pairs
 import ./projection
@@ -102,8 +103,8 @@ pub fn Detector.restart(edit self, at: Moment) {
 
 // Dismisses the climb before `at`, so that a stretch which begins earlier is no longer a current
 // leak. Any time is accepted, and replaces the one before, so the record's start undoes a mistake.
-// The narrowest view's last 16 finished floors still count while each rises faster than the
-// tolerance. The verdict takes no notice while `at` is in a later block than every reading.
+// It doesn't hide the narrowest view's last 16 finished floors while each rises faster than the
+// tolerance, and the verdict takes no notice while `at` is in a later block than every reading.
 pub fn Detector.dismiss_before(edit self, at: Moment) {
   claim identical(self, Detector { ..old self, dismissal: at })
 
@@ -123,22 +124,16 @@ pub fn Detector.trend(self) -> Trend {
   claim (result.verdict == :level)
     == (trend.is_within(result.slope, @settings.tolerance_per_hour)
       and trend.show_no_climb(judged, @settings.significance)
-      and @current_leak() is none
-      and not @hides_leak_ahead())
+      and not @leak_rules_out_level())
 
-  whole = trend.judge(@finished_floors(), @settings.significance, @settings.tolerance_per_hour)
+  tolerance = @settings.tolerance_per_hour
+  whole = trend.judge(@finished_floors(), @settings.significance, tolerance)
   if whole.verdict != :level { return whole }
-  leaking = leak.strongest_stretch(@views, @settings.tolerance_per_hour, @reached_dismissal())
-  if leaking is none { whole } else { Trend { ..whole, verdict: :undecided } }
-}
 
-// The dismissal, once there's a reading in its block of the first width or a later one.
-fn Detector.reached_dismissal(self) -> Moment? {
-  claim result == if @is_dismissed_ahead() { none } else { @dismissal }
-
-  at = try @dismissal
-  newest = try @views[0].floors.last()
-  if @record.first_grid.block_at(at) <= @record.first_grid.block_at(newest.at) { at } else { none }
+  // The whole record's blocks are slow to show a leak that the views already do.
+  cutoff = dismissal.verdict_cutoff(@dismissal, @views, tolerance, @record)
+  is_leaking = leak.strongest_stretch(@views, tolerance, cutoff) is not none
+  Trend { ..whole, verdict: if is_leaking { :undecided } else { :level } }
 }
 
 // Projects when the floor will reach `limit`, or returns none unless the verdict is climbing. The
@@ -188,7 +183,7 @@ pub fn Detector.projection(self, limit: Int) -> Projection? {
 // trend, it isn't outvoted by a long healthy past, or kept up by a climb that has ended.
 pub fn Detector.current_leak(self) -> Leak? {
   spec tolerance = @settings.tolerance_per_hour
-  spec cutoff = leak.cutoff_for(@views(), tolerance, @dismissed_before())
+  spec cutoff = dismissal.leak_cutoff(@dismissed_before(), @views(), tolerance)
   claim (result is not none) == leak.any_leak(@views(), tolerance, cutoff)
   claim if result is some(found) {
     any stretch: leak.Stretch {
@@ -197,7 +192,7 @@ pub fn Detector.current_leak(self) -> Leak? {
     }
   }
 
-  (try leak.strongest_stretch(@views, @settings.tolerance_per_hour, @dismissal)).summary()
+  (try @leak_stretch()).summary()
 }
 
 // Projects when the current leak will take the floor to `limit`, or returns none if there's no
@@ -224,9 +219,15 @@ pub fn Detector.leak_projection(self, limit: Int) -> Projection? {
     projection.allows_for_last_eight(range, @views()[0].finished_floors(), limit)
   }
 
-  stretch = try leak.strongest_stretch(@views, @settings.tolerance_per_hour, @dismissal)
+  stretch = try @leak_stretch()
   current = view.current_floor(@views) else panic("a leak has a current floor")
   projection.project(stretch.floors, stretch.slope, @views[0].finished_floors(), current, limit)
+}
+
+// The stretch that the current leak and its projection come from.
+internal fn Detector.leak_stretch(self) -> leak.Stretch? {
+  tolerance = @settings.tolerance_per_hour
+  leak.strongest_stretch(@views, tolerance, dismissal.leak_cutoff(@dismissal, @views, tolerance))
 }
 
 // When the current record began.
@@ -274,15 +275,10 @@ pub spec fn Detector.readings(self) -> [Reading] { @record.readings }
 // The blocks of the first width, counted from the record's start. This is only for claims.
 internal spec fn Detector.first_grid(self) -> Grid { @record.first_grid }
 
-// The dismissal is in a later block of the first width than every reading. This is only for claims.
-pub spec fn Detector.is_dismissed_ahead(self) -> Bool {
-  @dismissal is some(at) and every reading in @readings() {
-    record.block_of(reading, @first_grid())
-      < record.block_of(Reading { at, value: 0 }, @first_grid())
-  }
-}
-
-// The dismissal is ahead, and there would be a current leak without it. This is only for claims.
-pub spec fn Detector.hides_leak_ahead(self) -> Bool {
-  @is_dismissed_ahead() and leak.any_leak(@views(), @settings.tolerance_per_hour, none)
+// There's a current leak, or there would be but for a dismissal that's dated ahead. This is only
+// for claims.
+pub spec fn Detector.leak_rules_out_level(self) -> Bool {
+  @current_leak() is not none
+    or (dismissal.is_dated_ahead(@dismissal, @readings(), @first_grid())
+      and leak.any_leak(@views(), @settings.tolerance_per_hour, none))
 }

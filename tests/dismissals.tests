@@ -44,7 +44,7 @@ test "moving a dismissal back restores a stronger stretch, in place of the one t
   expect stretch_of(detector) == (2h, 24, at_hour(10_002))
 }
 
-test "a stretch that begins exactly at the dismissal still counts" {
+test "a stretch that begins exactly at the dismissal isn't passed over" {
   var detector = dismissed_after_mending()
   detector.dismiss_before(at_hour(10_002))
   expect stretch_of(detector) == (2h, 24, at_hour(10_002))
@@ -212,7 +212,7 @@ test "a flat floor is level under a dismissal that's dated ahead" {
 }
 
 // The leak is too young for the whole record to show, and too uneven for rule 10.
-test "a dismissal changes the verdict only once the readings have reached its block" (seed: Int) {
+test "a dismissal changes the verdict only once its block has a reading" (seed: Int) {
   var rng = random.new(seed)
   block = rng.between(1, 100) * 1m
   start = Moment.epoch() + rng.between(-1, 1) * draw_size(edit rng, 50) * 1us
