@@ -4,7 +4,7 @@ const ten_an_hour = Slope { low: 5.0, median: 10.0, high: 20.0 }
 
 // The newest of the floors is also the current one.
 fn project_alone(floors: [Reading], limit: Int) -> Projection {
-  project(floors, ten_an_hour, floors, floors[floors.size - 1], limit)
+  of_record(floors, ten_an_hour, floors[floors.size - 1], limit)
 }
 
 // The steep line is drawn through the middle floor and so is the gentle one: 20 + 20 * 9 and

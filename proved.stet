@@ -197,7 +197,9 @@ pub proof fn a_projected_leak_passes_the_test(detector: Detector, limit: Int) {
       and passes_test(last_finished(view, found.blocks), detector.settings.significance)
   }
 
-  if detector.leak_stretch() is some(stretch) {
+  tolerance = detector.settings.tolerance_per_hour
+  cutoff = leak_cutoff(detector.dismissed_before(), detector.views(), tolerance)
+  if leak.strongest_stretch(detector.views(), tolerance, cutoff) is some(stretch) {
     prove are_in_order(stretch.floors)
     the_strictest_test_is_enough(stretch.floors, detector.settings.significance)
   }

@@ -144,31 +144,9 @@ pub fn Detector.projection(self, limit: Int) -> Projection? {
   claim terminates
   claim (result is not none) == pairs.passes_test(judged, @settings.significance)
   claim if result is some(found) {
-    view.current_floor(@views()) is some(current)
-      and (found is :reached) == (judged[judged.size - 1].value >= limit or current.value >= limit)
-  }
-
-  claim if result is some(:expected(range)) {
-    judged[judged.size - 1].at <= range.earliest <= range.likely <= range.latest
-  }
-
-  // The views have no say in the likely and latest times.
-  claim if result is some(:expected(range))
-      and slope.estimate(judged, @settings.significance) is some(bounds) {
-    own = projection.range_of(judged, bounds, judged[judged.size - 1].at, limit)
-    range.likely == own.likely and range.latest == own.latest
-  }
-
-  // However old the floors that it's drawn from, a range allows for where the floor is now, and for
-  // the pace of eight that keep rising.
-  claim if result is some(:expected(range)) {
-    view.current_floor(@views()) is some(current)
+    view.current_floor(@views) is some(current)
       and slope.estimate(judged, @settings.significance) is some(bounds)
-      and range.earliest <= projection.crossing([current], bounds.high, limit)
-  }
-
-  claim if result is some(:expected(range)) {
-    projection.allows_for_last_eight(range, judged, limit)
+      and projection.fits_record(found, judged, bounds, current, limit)
   }
 
   whole = trend.judge(@finished_floors(), @settings.significance, @settings.tolerance_per_hour)
@@ -176,7 +154,7 @@ pub fn Detector.projection(self, limit: Int) -> Projection? {
   rate = whole.slope else panic("floors that climb have a slope")
   proof view.the_narrowest_view_is_up_to_date(@views[0].floors, @record)
   current = view.current_floor(@views) else panic("a finished block has a current floor")
-  projection.project(@finished_floors(), rate, @finished_floors(), current, limit)
+  projection.of_record(@finished_floors(), rate, current, limit)
 }
 
 // Returns the leak that is going on now, or none if no view's newest floors show one. Unlike the
@@ -198,34 +176,18 @@ pub fn Detector.current_leak(self) -> Leak? {
 // Projects when the current leak will take the floor to `limit`, or returns none if there's no
 // current leak. The peaks will get there sooner, so leave room for them in the limit.
 pub fn Detector.leak_projection(self, limit: Int) -> Projection? {
+  claim never panics
+  claim terminates
   claim (result is none) == (@current_leak() is none)
   claim if result is some(found) {
-    view.current_floor(@views()) is some(current)
-      and (found is :reached) == (current.value >= limit)
+    @current_leak() is some(reported) and projection.fits_leak(found, reported.slope, @views, limit)
   }
 
-  claim if result is some(:expected(range)) {
-    view.current_floor(@views()) is some(current)
-      and current.at <= range.earliest <= range.likely <= range.latest
-  }
-
-  claim if result is some(:expected(range)) {
-    view.current_floor(@views()) is some(current)
-      and @current_leak() is some(found)
-      and range.earliest <= projection.crossing([current], found.slope.high, limit)
-  }
-
-  claim if result is some(:expected(range)) {
-    projection.allows_for_last_eight(range, @views()[0].finished_floors(), limit)
-  }
-
-  stretch = try @leak_stretch()
-  current = view.current_floor(@views) else panic("a leak has a current floor")
-  projection.project(stretch.floors, stretch.slope, @views[0].finished_floors(), current, limit)
+  projection.of_leak(try @leak_stretch(), @views, limit)
 }
 
 // The stretch that the current leak and its projection come from.
-internal fn Detector.leak_stretch(self) -> leak.Stretch? {
+fn Detector.leak_stretch(self) -> leak.Stretch? {
   tolerance = @settings.tolerance_per_hour
   leak.strongest_stretch(@views, tolerance, dismissal.leak_cutoff(@dismissal, @views, tolerance))
 }
