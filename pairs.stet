@@ -113,6 +113,26 @@ pub spec fn falling_pairs(floors: [Reading]) -> Int {
   falling_pairs(before) + before.count(floor => floor.value > last.value)
 }
 
+pub spec fn never_rise(floors: [Reading]) -> Bool {
+  every j in 0..floors.size {
+    every i in 0..j { floors[i].value >= floors[j].value }
+  }
+}
+
+pub spec fn keep_rising(floors: [Reading]) -> Bool {
+  every j in 0..floors.size {
+    every i in 0..j { floors[i].value < floors[j].value }
+  }
+}
+
+pub spec fn blocks_needed(significance: Significance) -> Int {
+  match significance {
+    :one_in_40 => 5
+    :one_in_100 => 6
+    :one_in_1000 => 8
+  }
+}
+
 pub proof fn counts_decide_the_test(floors: [Reading], significance: Significance) {
   require floors.size <= 1024
   claim count_pairs(floors).show_climb(floors.size, significance)
@@ -145,4 +165,36 @@ proof fn rising_pairs_from_the_front(floors: [Reading]) {
     == rising_pairs(floors[1..]) + floors[1..].count(later => later.value > floors[0].value)
 
   if floors.size > 1 { rising_pairs_from_the_front(floors[..floors.size - 1]) }
+}
+
+pub proof fn no_pair_rises(floors: [Reading]) {
+  require never_rise(floors)
+  claim rising_pairs(floors) == 0
+
+  if floors.size > 0 { no_pair_rises(floors[..floors.size - 1]) }
+}
+
+pub proof fn rising_floors_pass(floors: [Reading], significance: Significance) {
+  require keep_rising(floors), 8 <= floors.size <= 1024
+  claim passes_test(floors, significance)
+
+  every_pair_rises(floors)
+}
+
+proof fn every_pair_rises(floors: [Reading]) {
+  require keep_rising(floors)
+  claim 2 * rising_pairs(floors) == floors.size * (floors.size - 1)
+
+  if floors.size > 0 { every_pair_rises(floors[..floors.size - 1]) }
+}
+
+pub proof fn the_strictest_test_is_enough(floors: [Reading], significance: Significance) {
+  require passes_test(floors, :one_in_1000)
+  claim passes_test(floors, significance)
+}
+
+pub proof fn a_perfect_lead_needs_enough_blocks(blocks: Size, significance: Significance) {
+  require blocks <= 1024
+  claim is_significant(blocks * (blocks - 1) / 2, blocks, significance)
+    == (blocks >= blocks_needed(significance))
 }

@@ -3,13 +3,21 @@
 
 import ./dismissal { ends_in_steep_run, is_dated_ahead, leak_cutoff, spares }
 import ./leak { shows_leak }
-import ./pairs { is_significant, passes_test, rising_pairs }
-import ./record { Grid, MaxBlocks, Width, are_floors_of, block_of, doubled_to_fit, used_blocks }
-import ./risingfloor { Detector, Reading, Significance, Tolerance, Trend }
-import ./slope { are_in_order, median_slope, never_rise }
+import ./pairs {
+  a_perfect_lead_needs_enough_blocks, blocks_needed, keep_rising, never_rise, no_pair_rises,
+  passes_test, rising_floors_pass, the_strictest_test_is_enough,
+}
+import ./record {
+  Grid, are_floors_of, are_raised, block_of, floors_are_unique, only_times_decide_the_width,
+}
+import ./risingfloor { Detector, Reading, Tolerance, Trend }
+import ./slope { are_in_order }
 import ./steepness { each_rises_faster, every_pair_rises_faster, steep_pairs_give_a_steep_slope }
 import ./trend { ends_on_highest }
-import ./view { View, are_newest_floors_of, current_floor, has_widths, last_finished }
+import ./view {
+  View, are_newest_floors_of, are_views_of, current_floor, last_finished,
+  raising_lowers_no_current_floor, the_readings_decide_the_views,
+}
 
 // If the readings never go under some baseline, and come back to it in each finished block, then
 // no peaks at all can make the verdict climbing or get a time projected.
@@ -93,12 +101,13 @@ pub proof fn taller_peaks_change_nothing(detector: Detector, taller: Detector, l
   claim taller.leak_projection(limit) == detector.leak_projection(limit)
 
   taller_peaks_leave_the_whole_record(detector, taller, limit)
-  widths_are_unique(detector.views(), taller.views(), detector.settings.block)
-  prove every index, view in detector.views() { taller.views()[index] == view } by {
-    grid = Grid { start: detector.start(), width: view.width }
-    prove are_newest_floors_of(view.floors, taller.readings(), grid)
-    newest_floors_are_unique(view.floors, taller.views()[index].floors, taller.readings(), grid)
-  }
+  prove are_views_of(detector.views(), taller.readings(), detector.first_grid())
+  the_readings_decide_the_views(
+    detector.views(),
+    taller.views(),
+    taller.readings(),
+    detector.first_grid(),
+  )
 }
 
 pub proof fn order_and_repeats_change_nothing(a: Detector, b: Detector, limit: Int) {
@@ -245,7 +254,12 @@ pub proof fn a_leak_is_there_without_the_dismissal(detector: Detector, undismiss
   require undismissed.dismissed_before() is none, detector.current_leak() is not none
   claim undismissed.current_leak() is not none
 
-  the_readings_decide_the_views(detector, undismissed)
+  the_readings_decide_the_views(
+    detector.views(),
+    undismissed.views(),
+    detector.readings(),
+    detector.first_grid(),
+  )
 }
 
 // Nobody can have dealt with a climb in a block that has yet to begin.
@@ -255,7 +269,12 @@ pub proof fn a_dismissal_ahead_leaves_the_verdict(detector: Detector, undismisse
   require undismissed.dismissed_before() is none
   claim identical(detector.trend(), undismissed.trend())
 
-  the_readings_decide_the_views(detector, undismissed)
+  the_readings_decide_the_views(
+    detector.views(),
+    undismissed.views(),
+    detector.readings(),
+    detector.first_grid(),
+  )
   taller_peaks_leave_the_whole_record(detector, undismissed, 0)
 }
 
@@ -289,17 +308,6 @@ pub proof fn dismissing_at_the_start_undoes_it(detector: Detector, mistake: Mome
     dismissing_spares_a_later_leak(detector, detector.start(), limit)
   } else {
     dismissing_makes_no_leak(detector, detector.start(), limit)
-  }
-}
-
-proof fn the_readings_decide_the_views(a: Detector, b: Detector) {
-  require began_alike(a, b), a.readings() == b.readings()
-  claim a.views() == b.views()
-
-  widths_are_unique(a.views(), b.views(), a.settings.block)
-  prove every index, view in a.views() { b.views()[index] == view } by {
-    grid = Grid { start: a.start(), width: view.width }
-    newest_floors_are_unique(view.floors, b.views()[index].floors, a.readings(), grid)
   }
 }
 
@@ -397,136 +405,13 @@ spec fn follow(floors: [Reading], baseline: Baseline, grid: Grid) -> Bool {
   }
 }
 
-spec fn blocks_needed(significance: Significance) -> Int {
-  match significance {
-    :one_in_40 => 5
-    :one_in_100 => 6
-    :one_in_1000 => 8
-  }
-}
-
 spec fn began_alike(a: Detector, b: Detector) -> Bool {
   a.start() == b.start() and identical(a.settings, b.settings)
-}
-
-// They were taken at the same times as the readings, and none is lower.
-spec fn are_raised(raised: [Reading], readings: [Reading]) -> Bool {
-  (every low in readings {
-    any high in raised { high.at == low.at }
-  })
-    and every high in raised {
-      any low in readings { low.at == high.at and low.value <= high.value }
-    }
 }
 
 spec fn share_block(detector: Detector, a: Reading, b: Reading) -> Bool {
   grid = Grid { start: detector.start(), width: detector.block_width() }
   block_of(a, grid) == block_of(b, grid)
-}
-
-spec fn keep_rising(floors: [Reading]) -> Bool {
-  every j in 0..floors.size {
-    every i in 0..j { floors[i].value < floors[j].value }
-  }
-}
-
-proof fn no_pair_rises(floors: [Reading]) {
-  require never_rise(floors)
-  claim rising_pairs(floors) == 0
-
-  if floors.size > 0 { no_pair_rises(floors[..floors.size - 1]) }
-}
-
-proof fn rising_floors_pass(floors: [Reading], significance: Significance) {
-  require keep_rising(floors), 8 <= floors.size <= 1024
-  claim passes_test(floors, significance)
-
-  every_pair_rises(floors)
-}
-
-proof fn the_strictest_test_is_enough(floors: [Reading], significance: Significance) {
-  require passes_test(floors, :one_in_1000)
-  claim passes_test(floors, significance)
-}
-
-proof fn every_pair_rises(floors: [Reading]) {
-  require keep_rising(floors)
-  claim 2 * rising_pairs(floors) == floors.size * (floors.size - 1)
-
-  if floors.size > 0 { every_pair_rises(floors[..floors.size - 1]) }
-}
-
-proof fn a_perfect_lead_needs_enough_blocks(blocks: Size, significance: Significance) {
-  require blocks <= 1024
-  claim is_significant(blocks * (blocks - 1) / 2, blocks, significance)
-    == (blocks >= blocks_needed(significance))
-}
-
-proof fn only_times_decide_the_width(
-  grid: Grid,
-  readings: [Reading],
-  raised: [Reading],
-  max_blocks: MaxBlocks,
-) {
-  require are_raised(raised, readings)
-  decreases (1 << 60) - grid.width.micros()
-  claim doubled_to_fit(grid, raised, max_blocks) == doubled_to_fit(grid, readings, max_blocks)
-
-  pigeonhole(used_blocks(raised, grid), block => block, used_blocks(readings, grid))
-  pigeonhole(used_blocks(readings, grid), block => block, used_blocks(raised, grid))
-  if grid.width.micros() <= 1 << 59 {
-    only_times_decide_the_width(
-      Grid { ..grid, width: grid.width * 2 },
-      readings,
-      raised,
-      max_blocks,
-    )
-  }
-}
-
-proof fn raising_lowers_no_current_floor(
-  low: [Reading],
-  high: [Reading],
-  readings: [Reading],
-  raised: [Reading],
-  grid: Grid,
-) {
-  require are_raised(raised, readings)
-  require are_newest_floors_of(low, readings, grid), are_newest_floors_of(high, raised, grid)
-  claim if low.size >= 2 and high.size >= 2 { low[low.size - 2].value <= high[high.size - 2].value }
-
-  if low.size >= 2 and high.size >= 2 {
-    prove block_of(low[low.size - 1], grid) == block_of(high[high.size - 1], grid)
-  }
-}
-
-proof fn floors_are_unique(a: [Reading], b: [Reading], readings: [Reading], grid: Grid) {
-  require are_floors_of(a, readings, grid), are_floors_of(b, readings, grid)
-  claim a == b
-}
-
-proof fn widths_are_unique(a: [View], b: [View], first: Width) {
-  require has_widths(a, first), has_widths(b, first)
-  claim a.size == b.size and every index, view in a { view.width == b[index].width }
-}
-
-proof fn newest_floors_are_unique(a: [Reading], b: [Reading], readings: [Reading], grid: Grid) {
-  require are_newest_floors_of(a, readings, grid), are_newest_floors_of(b, readings, grid)
-  claim a == b
-
-  neither_reaches_further_back(a, b, readings, grid)
-  neither_reaches_further_back(b, a, readings, grid)
-}
-
-// If `a` had a floor that was too old for `b`, it would need room for that and all 33 of b's.
-proof fn neither_reaches_further_back(a: [Reading], b: [Reading], readings: [Reading], grid: Grid) {
-  require are_newest_floors_of(a, readings, grid), are_newest_floors_of(b, readings, grid)
-  claim every floor in a { b.has(floor) }
-
-  if a.size > 0 and b.size == 33 and block_of(a[0], grid) < block_of(b[0], grid) {
-    prove every floor in b { a[1..].has(floor) }
-    pigeonhole(b, floor => floor, a[1..])
-  }
 }
 
 proof fn wide_blocks_have_troughs(

@@ -171,6 +171,16 @@ pub spec fn used_blocks(readings: [Reading], grid: Grid) -> [Int] {
   if before.has(block_of(last, grid)) { before } else { before + [block_of(last, grid)] }
 }
 
+// They were taken at the same times as the readings, and none is lower.
+pub spec fn are_raised(raised: [Reading], readings: [Reading]) -> Bool {
+  (every low in readings {
+    any high in raised { high.at == low.at }
+  })
+    and every high in raised {
+      any low in readings { low.at == high.at and low.value <= high.value }
+    }
+}
+
 proof fn one_floor_for_each_used_block(floors: [Reading], readings: [Reading], grid: Grid) {
   require are_floors_of(floors, readings, grid)
   claim floors.size == used_blocks(readings, grid).size
@@ -249,4 +259,31 @@ proof fn joining_keeps_floors(
   first_halves = joined.map(floor => 2 * block_of(floor, wider))
   second_halves = joined.map(floor => 2 * block_of(floor, wider) + 1)
   pigeonhole(floors, floor => block_of(floor, grid), first_halves + second_halves)
+}
+
+pub proof fn floors_are_unique(a: [Reading], b: [Reading], readings: [Reading], grid: Grid) {
+  require are_floors_of(a, readings, grid), are_floors_of(b, readings, grid)
+  claim a == b
+}
+
+pub proof fn only_times_decide_the_width(
+  grid: Grid,
+  readings: [Reading],
+  raised: [Reading],
+  max_blocks: MaxBlocks,
+) {
+  require are_raised(raised, readings)
+  decreases (1 << 60) - grid.width.micros()
+  claim doubled_to_fit(grid, raised, max_blocks) == doubled_to_fit(grid, readings, max_blocks)
+
+  pigeonhole(used_blocks(raised, grid), block => block, used_blocks(readings, grid))
+  pigeonhole(used_blocks(readings, grid), block => block, used_blocks(raised, grid))
+  if grid.width.micros() <= 1 << 59 {
+    only_times_decide_the_width(
+      Grid { ..grid, width: grid.width * 2 },
+      readings,
+      raised,
+      max_blocks,
+    )
+  }
 }

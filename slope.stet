@@ -3,7 +3,7 @@
 
 must not panic
 
-import ./pairs { Significance, is_significant, passes_test, rising_pairs }
+import ./pairs { Significance, is_significant, never_rise, passes_test, rising_pairs }
 import ./record { Reading }
 
 // In the readings' unit per hour. The true slope is under `low` only as often as the significance
@@ -125,12 +125,6 @@ pub fn median(sorted: [F64]) -> F64 {
   proved require not sorted.is_empty()
 
   (sorted[(sorted.size - 1) / 2] + sorted[sorted.size / 2]) / 2.0
-}
-
-pub spec fn never_rise(floors: [Reading]) -> Bool {
-  every j in 0..floors.size {
-    every i in 0..j { floors[i].value >= floors[j].value }
-  }
 }
 
 pub spec fn are_in_order(floors: [Reading]) -> Bool {

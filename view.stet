@@ -4,7 +4,7 @@
 must not panic
 
 import ./record {
-  Grid, Reading, Record, Width, block_of, doubling_keeps_order, lies_under, lower_floor,
+  Grid, Reading, Record, Width, are_raised, block_of, doubling_keeps_order, lies_under, lower_floor,
 }
 
 const max_views = 12
@@ -123,4 +123,60 @@ pub proof fn the_narrowest_view_is_up_to_date(narrowest: [Reading], whole: Recor
   current = narrowest[narrowest.size - 2]
   prove block_of(finished, first) <= block_of(current, first)
   doubling_keeps_order(first, whole.readings, whole.max_blocks, finished, current)
+}
+
+pub proof fn raising_lowers_no_current_floor(
+  low: [Reading],
+  high: [Reading],
+  readings: [Reading],
+  raised: [Reading],
+  grid: Grid,
+) {
+  require are_raised(raised, readings)
+  require are_newest_floors_of(low, readings, grid), are_newest_floors_of(high, raised, grid)
+  claim if low.size >= 2 and high.size >= 2 { low[low.size - 2].value <= high[high.size - 2].value }
+
+  if low.size >= 2 and high.size >= 2 {
+    prove block_of(low[low.size - 1], grid) == block_of(high[high.size - 1], grid)
+  }
+}
+
+pub proof fn the_readings_decide_the_views(
+  a: [View],
+  b: [View],
+  readings: [Reading],
+  first_grid: Grid,
+) {
+  require are_views_of(a, readings, first_grid), are_views_of(b, readings, first_grid)
+  claim a == b
+
+  widths_are_unique(a, b, first_grid.width)
+  prove every index, view in a { b[index] == view } by {
+    grid = Grid { ..first_grid, width: view.width }
+    newest_floors_are_unique(view.floors, b[index].floors, readings, grid)
+  }
+}
+
+proof fn widths_are_unique(a: [View], b: [View], first: Width) {
+  require has_widths(a, first), has_widths(b, first)
+  claim a.size == b.size and every index, view in a { view.width == b[index].width }
+}
+
+proof fn newest_floors_are_unique(a: [Reading], b: [Reading], readings: [Reading], grid: Grid) {
+  require are_newest_floors_of(a, readings, grid), are_newest_floors_of(b, readings, grid)
+  claim a == b
+
+  neither_reaches_further_back(a, b, readings, grid)
+  neither_reaches_further_back(b, a, readings, grid)
+}
+
+// If `a` had a floor that was too old for `b`, it would need room for that and all 33 of b's.
+proof fn neither_reaches_further_back(a: [Reading], b: [Reading], readings: [Reading], grid: Grid) {
+  require are_newest_floors_of(a, readings, grid), are_newest_floors_of(b, readings, grid)
+  claim every floor in a { b.has(floor) }
+
+  if a.size > 0 and b.size == 33 and block_of(a[0], grid) < block_of(b[0], grid) {
+    prove every floor in b { a[1..].has(floor) }
+    pigeonhole(b, floor => floor, a[1..])
+  }
 }
