@@ -3,7 +3,7 @@
 must not panic
 
 import ./dismissal { is_no_earlier, passes_over, spares }
-import ./pairs { count_pairs, passes_test }
+import ./pairs { count_pairs }
 import ./record { Reading, Width }
 import ./slope { Slope, are_in_order, estimate, median_slope, rounding }
 import ./trend { Tolerance }

@@ -1,19 +1,16 @@
 // States the harms that must never happen, in terms of readings and floors and without the
 // significance test. This file is only here for its proofs.
 
-import ./dismissal { ends_in_steep_run, is_dated_ahead, leak_cutoff, spares }
-import ./leak { shows_leak }
-import ./pairs {
-  a_perfect_lead_needs_enough_blocks, blocks_needed, keep_rising, never_rise, no_pair_rises,
-  passes_test, rising_floors_pass, the_strictest_test_is_enough,
-}
+import ./dismissal { is_dated_ahead, leak_cutoff, spares }
+import ./leak
+import ./pairs { never_rise }
 import ./record {
   Grid, are_floors_of, are_raised, block_of, floors_are_unique, only_times_decide_the_width,
 }
 import ./risingfloor { Detector, Reading, Tolerance, Trend }
 import ./slope { are_in_order }
-import ./steepness { each_rises_faster, every_pair_rises_faster, steep_pairs_give_a_steep_slope }
-import ./trend { ends_on_highest }
+import ./proved/leaks
+import ./proved/verdicts { floors_that_never_rise_never_climb }
 import ./view {
   View, are_newest_floors_of, are_views_of, current_floor, last_finished,
   raising_lowers_no_current_floor, the_readings_decide_the_views,
@@ -120,105 +117,6 @@ pub proof fn order_and_repeats_change_nothing(a: Detector, b: Detector, limit: I
   claim a.leak_projection(limit) == b.leak_projection(limit)
 
   taller_peaks_change_nothing(a, b, limit)
-}
-
-pub proof fn floors_that_never_rise_never_climb(detector: Detector, limit: Int) {
-  require never_rise(detector.finished_floors())
-  claim detector.trend().verdict != :climbing and detector.projection(limit) is none
-
-  no_pair_rises(detector.finished_floors())
-}
-
-// A detector that stayed undecided for good would keep every other rule about healthy floors.
-pub proof fn floors_that_never_rise_are_level(detector: Detector) {
-  spec floors = detector.finished_floors()
-
-  require never_rise(floors), floors.size >= blocks_needed(detector.settings.significance)
-
-  claim detector.trend().verdict
-    == if detector.leak_rules_out_level() { :undecided } else { :level }
-
-  prove are_in_order(floors)
-  a_verdict_needs_enough_blocks(detector)
-  no_pair_rises(floors)
-  prove every from in 0..floors.size { not passes_test(floors[from..], :one_in_1000) } by {
-    no_pair_rises(floors[from..])
-  }
-}
-
-pub proof fn floors_that_keep_rising_climb(detector: Detector, limit: Int) {
-  require keep_rising(detector.finished_floors()), detector.finished_floors().size >= 8
-  claim detector.trend().verdict == :climbing and detector.projection(limit) is not none
-
-  rising_floors_pass(detector.finished_floors(), detector.settings.significance)
-}
-
-pub proof fn a_new_high_is_never_level(detector: Detector) {
-  require ends_on_highest(detector.finished_floors())
-  claim detector.trend().verdict != :level
-}
-
-// Nothing that came earlier can hide a run of rising floors, however high or long it was.
-pub proof fn a_rising_run_is_never_level(detector: Detector, from: Size) {
-  spec floors = detector.finished_floors()
-
-  require from + 8 <= floors.size, keep_rising(floors[from..])
-
-  claim detector.trend().verdict != :level
-
-  rising_floors_pass(floors[from..], :one_in_1000)
-}
-
-pub proof fn a_verdict_needs_enough_blocks(detector: Detector) {
-  spec has_enough = detector.finished_floors().size >= blocks_needed(detector.settings.significance)
-  claim (detector.trend().slope is not none) == has_enough
-  claim has_enough or detector.trend().verdict == :undecided
-
-  a_perfect_lead_needs_enough_blocks(
-    detector.finished_floors().size,
-    detector.settings.significance,
-  )
-}
-
-// Neither the past nor a dismissal can hide 16 floors that each rise faster than the tolerance.
-pub proof fn a_steep_run_is_a_leak(detector: Detector, limit: Int) {
-  spec narrowest = detector.views()[0]
-  spec tolerance = detector.settings.tolerance_per_hour
-
-  require narrowest.floors.size > 16, each_rises_faster(last_finished(narrowest, 16), tolerance)
-
-  claim detector.current_leak() is not none and detector.leak_projection(limit) is not none
-  claim detector.trend().verdict != :level
-
-  floors = last_finished(narrowest, 16)
-  steep_floors_show_a_leak(floors, tolerance)
-  prove leak.ends_in_leak(narrowest, 16, floors[15], tolerance)
-  prove every i in 1..16 { slope.slope_between(floors[i - 1], floors[i]) > tolerance }
-  prove ends_in_steep_run(detector.views(), tolerance)
-  prove spares(leak_cutoff(detector.dismissed_before(), detector.views(), tolerance), floors)
-}
-
-// The leak's own stretch passes the test, at whatever significance the caller asked for.
-pub proof fn a_projected_leak_passes_the_test(detector: Detector, limit: Int) {
-  require detector.leak_projection(limit) is not none
-  claim detector.current_leak() is some(found) and any view in detector.views() {
-    view.width == found.width
-      and passes_test(last_finished(view, found.blocks), detector.settings.significance)
-  }
-
-  tolerance = detector.settings.tolerance_per_hour
-  cutoff = leak_cutoff(detector.dismissed_before(), detector.views(), tolerance)
-  if leak.strongest_stretch(detector.views(), tolerance, cutoff) is some(stretch) {
-    prove are_in_order(stretch.floors)
-    the_strictest_test_is_enough(stretch.floors, detector.settings.significance)
-  }
-}
-
-// Whatever a projection is drawn from, it can't leave time for what has already happened.
-pub proof fn no_time_is_left_at_the_limit(detector: Detector, limit: Int) {
-  require current_floor(detector.views()) is some(current) and current.value >= limit
-  claim detector.projection(limit) is not some(:expected(_))
-  claim detector.leak_projection(limit) is not some(:expected(_))
 }
 
 // A claim can't make a call that edits its argument, so this makes it on a copy.
@@ -461,19 +359,4 @@ proof fn one_half_is_flat(
         > block_of(Reading { at: baseline.step_at, value: 0 }, grid)
     }
   }
-}
-
-proof fn steep_floors_show_a_leak(floors: [Reading], tolerance: Tolerance) {
-  require floors.size == 16, are_in_order(floors), each_rises_faster(floors, tolerance)
-  claim shows_leak(floors, floors[15], tolerance)
-
-  every_pair_rises_faster(floors, tolerance)
-  steep_pairs_give_a_steep_slope(floors, tolerance)
-  steep_pairs_give_a_steep_slope(floors[..8], tolerance)
-  steep_pairs_give_a_steep_slope(floors[8..], tolerance)
-  pairs.eight_floors_are_enough(16)
-
-  values = floors.map(floor => floor.value)
-  prove values.sorted() == values
-  prove leak.exceeds_median(floors[15], floors)
 }

@@ -1,8 +1,8 @@
 // Shows that if each floor rises from the one before faster than some pace, so does every pair of
 // them, in spite of rounding. This file is only here for its proofs.
 
-import ./record { Reading }
-import ./slope { are_in_order, estimate, hours, median_slope, pair_slopes, rise, slope_between }
+import ../record { Reading }
+import ../slope { are_in_order, estimate, hours, median_slope, pair_slopes, rise, slope_between }
 
 // A pace that's faster by less than a trillionth may be the same one, rounded two ways.
 pub spec fn each_rises_faster(floors: [Reading], pace: F64) -> Bool {
