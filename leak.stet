@@ -40,9 +40,13 @@ pub fn strongest_stretch(views: [View], tolerance: Tolerance, cutoff: Moment?) -
   proved require every view in views { are_in_order(view.floors) }
   claim (result is not none) == any_leak(views, tolerance, cutoff)
   claim if result is some(chosen) { is_strongest(chosen, views, tolerance, cutoff) }
+  claim if result is some(chosen) { not chosen.slope.high.is_nan() }
 
   leaking = leaking_stretches(views, try current_floor(views), tolerance, cutoff)
-  prove every stretch in leaking { 0.0 < stretch.slope.low <= 1e31 }
+  prove every stretch in leaking {
+    0.0 < stretch.slope.low <= 1e31 and not stretch.slope.high.is_nan()
+  }
+
   prove every other: Stretch {
     if is_leaking(other, views, tolerance, cutoff) {
       any stretch in leaking { identical(stretch, other) }
