@@ -70,15 +70,7 @@ Of those that aren't dismissed, the current leak is the one with the highest low
 
 A clean leak after a flat past is found in 12 blocks. If it stops and the memory isn't given back, the wider views go on reporting it for about as long again as it ran, unless you dismiss it.
 
-**Set a tolerance above zero.** Up to 36 stretches are tried at each look, and each is a chance of a false alarm. test/false_leaks.stet watches 500 healthy months in blocks of an hour, and asks after every block. Each floor is drawn at random from a band 10,000 tall.
-
-| Tolerance per hour | Months with a false alarm | Looks with one, of 360,000 |
-|-|-|-|
-| 0 | 338, or 2 in 3 | 1,982, or about 1 in 180 |
-| 100, a hundredth of the band per block | 14, or about 1 in 35 | 18 |
-| 500, a twentieth of the band per block | 0 | 0 |
-
-So a twentieth of the floors' scatter per block is a sensible tolerance. Floors that wander, and don't just scatter, will raise more alarms than these. So will one step between two noisy stretches, which can pass for a leak until the tolerance is about a tenth of the scatter per block.
+**Set a tolerance above zero.** Up to 36 stretches are tried at each look, and each is a chance of a false alarm, as MEASUREMENTS.md shows. So a twentieth of the floors' scatter per block is a sensible tolerance. Floors that wander, and don't just scatter, will raise more alarms than these. So will one step between two noisy stretches, which can pass for a leak until the tolerance is about a tenth of the scatter per block.
 
 **A daily cycle looks like a leak unless `block` spans it.** If the floor rises with each day's load, a narrow view sees a real climb every morning. A `block` of 24 hours stops that, but then a leak takes about 12 days to find.
 
@@ -116,24 +108,7 @@ The newest block is never judged, since its trough may be yet to come. The other
 - One from the current floor, at the high bound of that projection's slope.
 - If the last eight finished floors each rise from the one before, one from the newest of them at their median slope. Those are the whole record's eight for `projection`, and the narrowest view's for `leak_projection`.
 
-**It's still often late just after a modest speed-up.** Eight floors give only a rough pace, and one tie or dip among them leaves it out. In test/speed_ups.stet, a floor in blocks of an hour speeds up to 1,000 an hour at hour 40, and meets the limit at hour 140. The table says in how many of 1,000 trials `earliest` was over an hour late, and by how much in the median and the worst of those.
-
-| Scatter | Pace at first | Asked at hour | `projection` | `leak_projection` |
-|-|-|-|-|-|
-| ±400 | 500 | 48 | 24, by 3 h, at worst 10 h | 235, by 4 h, at worst 12 h |
-| ±400 | 500 | 56 | 0 | 0 |
-| ±400 | 700 | 48 | 224, by 3 h, at worst 10 h | 354, by 3 h, at worst 11 h |
-| ±400 | 700 | 56 | 0 | 0 |
-| ±400 | 900 | 48 | 361, by 3 h, at worst 9 h | 322, by 3 h, at worst 8 h |
-| ±400 | 900 | 56 | 18, by 2 h, at worst 7 h | 15, by 1 h, at worst 3 h |
-| ±1,000 | 500 | 48 | 693, by 71 h, at worst 84 h | 703, by 14 h, at worst 75 h |
-| ±1,000 | 500 | 56 | 0 | 0 |
-| ±1,000 | 700 | 48 | 722, by 32 h, at worst 38 h | 656, by 22 h, at worst 34 h |
-| ±1,000 | 700 | 56 | 0 | 51, by 2 h, at worst 5 h |
-| ±1,000 | 900 | 48 | 776, by 7 h, at worst 10 h | 688, by 5 h, at worst 9 h |
-| ±1,000 | 900 | 56 | 688, by 6 h, at worst 8 h | 165, by 2 h, at worst 6 h |
-
-So eight blocks after the change, floors that scatter by less than they rise gave a late time in up to about 1 trial in 3, typically by 3 or 4 hours of the 92 that were left. With more scatter it was about 7 in 10, and by up to 84 hours. Leave a margin, and ask again as blocks finish.
+**It's still often late just after a modest speed-up.** MEASUREMENTS.md has the figures. Eight blocks after the change, floors that scatter by less than they rise gave a late time in up to about 1 trial in 3, typically by 3 or 4 hours of the 92 that were left. With more scatter it was about 7 in 10, and by up to 84 hours. Leave a margin, and ask again as blocks finish.
 
 ## What's proved
 The values of the slopes and of the projected times are only tested, so a rule here that uses a slope takes it as it was worked out. And these rules are about the readings that you gave. They don't protect you from a block that missed its trough, from false low readings, or from readings dated in the future.

@@ -1,35 +1,35 @@
-// Measures how often a healthy service is said to have a current leak. README.md quotes the counts.
+// Measures how often a healthy service is said to have a leak. MEASUREMENTS.md has the rows.
 
 import random
 import risingfloor { Detector, Settings, Tolerance }
 
+const published: [u8] = embed "../MEASUREMENTS.md"
 const start = Moment.epoch()
 
 // Each floor is anywhere in a band this tall, whatever the one before was.
 const scatter = 10_000
 
 fn main() {
-  measure(0.0, Alarms { months: 338, looks: 1982 })
-  measure(100.0, Alarms { months: 14, looks: 18 })
-  measure(500.0, Alarms { months: 0, looks: 0 })
+  for tolerance_per_hour in [0.0, 100.0, 500.0] {
+    row = measure(tolerance_per_hour)
+    Console.print(row)
+    if not published.contains(row) { panic("MEASUREMENTS.md has other figures") }
+  }
 }
 
-data Alarms { months: Int = 0, looks: Int = 0 }
-
 // Asks after each hourly block of 500 months, which is 360,000 looks.
-fn measure(tolerance_per_hour: Tolerance, quoted: Alarms) {
-  var rng = random.new(1), alarms = Alarms {}
+fn measure(tolerance_per_hour: Tolerance) -> Text {
+  var rng = random.new(1), months = 0, looks = 0
   for _ in 0..500 {
     var detector = Detector.new(start, Settings { block: 1h, tolerance_per_hour })
-    before = alarms.looks
+    before = looks
     for hour in 0..30 * 24 {
       detector.add(start + hour * 1h, rng.below(scatter))
-      if detector.current_leak() is not none { alarms.looks += 1 }
+      if detector.current_leak() is not none { looks += 1 }
     }
 
-    if alarms.looks > before { alarms.months += 1 }
+    if looks > before { months += 1 }
   }
 
-  Console.print("at a tolerance of {tolerance_per_hour}: {alarms}")
-  if alarms != quoted { panic("README.md quotes other counts") }
+  "| {tolerance_per_hour} | {months} | {looks.with_commas()} |"
 }

@@ -1,9 +1,9 @@
-// Measures how late the earliest time is after a modest speed-up. README.md quotes the rows.
+// Measures how late the earliest time is after a modest speed-up. MEASUREMENTS.md has the rows.
 
 import random
 import risingfloor { Detector, Projection, Settings }
 
-const readme: [u8] = embed "../README.md"
+const published: [u8] = embed "../MEASUREMENTS.md"
 const start = Moment.epoch()
 
 // From hour 40 the floor climbs by 1,000 an hour, so it meets the limit at hour 140.
@@ -16,7 +16,7 @@ fn main() {
       for last_hour in [48, 56] {
         row = measure(scatter, at_first, last_hour)
         Console.print(row)
-        if not readme.contains(row) { panic("README.md quotes other figures") }
+        if not published.contains(row) { panic("MEASUREMENTS.md has other figures") }
       }
     }
   }
