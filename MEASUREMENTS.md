@@ -1,5 +1,5 @@
 # Measurements
-These are the figures behind two of the warnings in README.md. The script that makes each table fails unless it finds its rows here.
+These are the figures behind the warnings in README.md. The script that makes each table fails unless it finds its rows here.
 
 ## False leaks
 test/false_leaks.stet watches 500 healthy months in blocks of an hour, and asks for the current leak after every block. Each floor is drawn at random from a band 10,000 tall, so a tolerance of 500 is a twentieth of the scatter per block.
@@ -27,3 +27,9 @@ In test/speed_ups.stet, a floor in blocks of an hour speeds up to 1,000 an hour 
 | ±1,000 | 700 | 56 | 0 | 51, by 2 h, at worst 5 h |
 | ±1,000 | 900 | 48 | 776, by 7 h, at worst 10 h | 688, by 5 h, at worst 9 h |
 | ±1,000 | 900 | 56 | 688, by 6 h, at worst 8 h | 165, by 2 h, at worst 6 h |
+
+## Other figures
+- Asked after every block of a record that grew to 4,096 first widths, about 1 healthy detector in 3 said climbing at some point with `:one_in_100`.
+- With 64 blocks, about 3 looks in 100 at a healthy, noisy floor are undecided at any tolerance.
+- One step between two noisy periods can pass for a leak until the tolerance is about a tenth of the scatter per block.
+- Adding a reading in order takes 0.1 to 0.3 µs. A trend or a projection takes about 0.1 ms with 64 blocks, and 20 ms with 1,024. The current leak or its projection takes about 0.02 ms for a healthy service, and 0.4 ms if every view shows a leak. A trend that would be level takes that much more.

@@ -1,7 +1,8 @@
 # risingfloor
-A Stet package that detects a leak beneath sawtooth readings. Memory use rises and falls with every cleanup, so a leak shows only in the troughs. The detector keeps the lowest reading in each block of time, tests those floors for a steady climb, and projects when they'll reach a limit. It can also say whether a service that has long been healthy is leaking now. It uses no clock, files or network, and however long it runs, it keeps at most 64 floors by default for the whole record, and 396 for its views of the recent past.
+This Stet package tells you whether a program is leaking, and when it will reach a limit. Memory use rises and falls with every cleanup, so a leak shows only in the troughs. A detector divides time into *blocks*, keeps the lowest reading of each as its *floor*, and tests the floors for a steady climb. It uses no clock, files or network, and its own memory is bounded.
 
-Add it to your project with `stet add PATH/TO/THIS/FOLDER local/risingfloor`.
+## Watch for a leak
+Add the package with `stet add PATH/TO/THIS/FOLDER local/risingfloor`. Save this as src/main.stet, and run `stet run src/main.stet`.
 
 ```stet
 import local/risingfloor { Detector, Settings }
@@ -9,7 +10,7 @@ import local/risingfloor { Detector, Settings }
 fn main() {
   start = Moment.from_seconds(1_798_761_600)
 
-  // A block has to be longer than the time between two cleanups. These readings are in kilobytes.
+  // These readings are in kilobytes, and there's a cleanup every seven minutes.
   var detector = Detector.new(start, Settings { block: 15m, tolerance_per_hour: 100.0 })
 
   // A real program would call `detector.add(Clock.now(), used)` from time to time. This one is
@@ -28,135 +29,69 @@ fn main() {
 }
 ```
 
-That prints `leaking 3000 KB an hour`, and a range on February 4, 2027, whose ends are equal because this floor has no scatter. demo/main.stet watches four noisier servers, and one of them has a late leak.
+It prints this, with equal times because these floors have no scatter. demo/main.stet watches noisier servers.
 
-To watch a long-running service, keep one detector and ask for `current_leak`, as above. Once you've dealt with a leak, dismiss it. `trend` and `projection` judge the whole record, which suits a soak test or a very slow leak.
+```text
+leaking 3000 KB an hour
+at the limit from 2027-02-04T04:00:00.000Z to 2027-02-04T04:00:00.000Z
+```
 
-## Calls
-| Call | What it does |
+| Setting | What it means |
 |-|-|
-| `Detector.new(start, settings)` | Begins a record. |
-| `add(at, value)` | Takes an Int in any unit. Readings may be late or uneven. It fails with `BeforeStart` for one that's older than the record. |
-| `restart(at)` | Forgets everything, including any dismissal, and begins a new record at `at`. |
-| `dismiss_before(at)` | Dismisses the climb before `at` from the current leak, and keeps the record. It takes any time, and replaces the last dismissal. |
-| `dismissed_before()` | Returns the time of the dismissal that's in force, or none. |
-| `current_leak()` | Returns none unless a stretch of recent floors shows a leak. Otherwise it has that stretch's `width` of block, its count of floors as `blocks`, its `first_floor_at` and its `slope`. |
-| `leak_projection(limit)` | Returns none unless there's a current leak. Otherwise it's like `projection`, but from that stretch. |
-| `trend()` | Returns the whole record's `verdict`, how many `blocks` were judged, their rising, falling and tied `pairs`, and the `slope` per hour, as `low`, `median` and `high`. |
-| `projection(limit)` | Returns none unless the verdict is climbing. Otherwise it's `:reached`, or `:expected` with the `earliest`, `likely` and `latest` times. |
-| `floors()`, `finished_floors()`, `block_width()`, `start()` | Show what's stored of the whole record. |
-| `views()` | Lists the views, narrowest first. Each has its `width`, `floors` and `finished_floors()`. |
+| `block` | This is a block's width at first. It has to be above zero, and longer than the time between two cleanups. |
+| `tolerance_per_hour` | This is the fastest climb that you could ignore, which is zero or more. |
+| `significance` | This is how often `trend` may find a climb by chance: `:one_in_1000` (the default), `:one_in_100` or `:one_in_40`. They need 8, 6 and 5 floors. |
+| `max_blocks` | When `trend` would need more blocks than this, neighbors are joined. It's from 16 to 1,024, and 64 by default. |
 
-| Setting | Default | What it means |
-|-|-|-|
-| `block` | | The width of a block at first, above zero. |
-| `tolerance_per_hour` | | The fastest climb that you could ignore, zero or more. A current leak has to be faster, and it separates level from undecided. |
-| `significance` | `:one_in_1000` | How often one test may find a climb by chance. That needs 8 finished blocks, `:one_in_100` needs 6, and `:one_in_40` needs 5. It doesn't apply to the current leak. |
-| `max_blocks` | 64 | From 16 to 1,024. When more are needed, neighbors are joined and the width doubles. It doesn't apply to the views. |
+A setting that's out of range panics, so check one from outside with `Width.of`, `Tolerance.of` or `MaxBlocks.of`.
 
-A setting that's out of range is a panic where you build it. Check one from outside with `Width.of`, `Tolerance.of` or `MaxBlocks.of`.
+## What it tells you
+A block is *finished* once a later one has a reading, and only finished floors are judged. The *current floor* is the newest finished one at the first width. A *slope* is a climb per hour, given as a `median` between `low` and `high` bounds.
 
-Adding a reading in order takes 0.1 to 0.3 µs. A trend or a projection takes about 0.1 ms with 64 blocks, and 20 ms with 1,024. The current leak or its projection takes about 0.02 ms for a healthy service, and 0.4 ms if every view shows a leak. A trend that would be level takes that much more.
+**`current_leak()` says whether a service is leaking now.** The detector keeps twelve *views* of the recent past, each with blocks twice as wide as the one before. A *stretch* is the last 16, 24 or 32 finished floors of a view. The current leak is the stretch that most surely climbs faster than the tolerance, or none. It has its `slope`, the time `first_floor_at`, its number of `blocks` and their `width`.
 
-## The current leak
-Beside the whole record, a detector keeps twelve *views*, whose blocks are 1, 2, 4, … 2,048 times as wide as `block`. A width that's longer than the calendar has no view. Each holds the floors of its newest 33 blocks that have a reading, and the newest of those is never judged. The *current floor* is the narrowest view's newest finished floor.
+**`trend()` judges the *whole record*,** which is everything since the start, and so suits a soak test or a very slow leak. It has a `slope`, counts of the `blocks` and of their rising, falling and tied `pairs`, and a `verdict`:
+- It's *climbing* if so many pairs of floors rise that they pass the significance test (Mann-Kendall), however slow the climb is.
+- It's *level* if the floors rule out a climb that's faster than the tolerance, none may have just begun, and there's no current leak.
+- Otherwise it's *undecided*, which isn't an alarm.
 
-A *stretch* is the last 16, 24 or 32 finished floors of one view. It shows a leak when all of these hold:
-- Its slope's low bound, at `:one_in_1000`, is above the tolerance.
-- Its older half and its newer half each have a median slope above the tolerance.
-- The current floor is above the median of its values.
+**`leak_projection(limit)` and `projection(limit)` say when the floor will reach a limit,** for the current leak and for a climbing record. The answer is `:reached`, or `:expected` with `earliest`, `likely` and `latest` times. A time that may never come is `end_of_calendar`.
 
-Of those that aren't dismissed, the current leak is the one with the highest low bound. Bounds that differ only by rounding are tied, and a tie goes to the stretch that begins earliest, and then to the narrower. Its projection is `:reached` when the current floor is at the limit. Otherwise the times come from the stretch's floors, though the narrowest view's can bring `earliest` forward, and none is before the current floor's.
+`floors()`, `finished_floors()`, `block_width()`, `start()` and `views()` show what's stored.
 
-A clean leak after a flat past is found in 12 blocks. If it stops and the memory isn't given back, the wider views go on reporting it for about as long again as it ran, unless you dismiss it.
+## After a leak
+**Call `restart(at)` when the program restarts.** It forgets everything, and begins a new record. `add` accepts late and uneven readings, but fails with `BeforeStart` for one that's older than the record.
 
-**Set a tolerance above zero.** Up to 36 stretches are tried at each look, and each is a chance of a false alarm, as MEASUREMENTS.md shows. So a twentieth of the floors' scatter per block is a sensible tolerance. Floors that wander, and don't just scatter, will raise more alarms than these. So will one step between two noisy stretches, which can pass for a leak until the tolerance is about a tenth of the scatter per block.
+**Call `dismiss_before(at)` when a climb ended while the program kept running.** Otherwise it can be reported for about as long again as it ran. This *dismissal* passes over the stretches that begin before `at`, and replaces any earlier call, so giving `start()` undoes it. `dismissed_before()` returns its time. It has two exceptions:
+- It can't hide a *steep run*, which is when the narrowest view's last 16 finished floors each rise faster than the tolerance. So a mended leak can be reported for a few blocks more. A leak that's only partly mended keeps its old pace for some blocks after a dismissal.
+- If it's dated in a later block than every reading, the verdict ignores it. It still hides every leak but a steep run from `current_leak`, until there are 16 finished floors from its date onward.
 
-**A daily cycle looks like a leak unless `block` spans it.** If the floor rises with each day's load, a narrow view sees a real climb every morning. A `block` of 24 hours stops that, but then a leak takes about 12 days to find.
-
-## When to dismiss and when to restart
-**Dismiss when the program kept running and the climb is over,** because you mended the leak or a cache finished filling. Give `dismiss_before` the time when the climb ended. A stretch whose first floor is earlier than that is then passed over, and the current leak, its projection and the choice between level and undecided go by the stretches that remain. A new leak is still found, once it shows in a stretch that begins at or after that time.
-
-**Restart when the old readings no longer describe the program,** because it was restarted or your clock was ahead. That throws away the whole record. It's also the only way to take a climb out of the whole record, whose slope, projection and climbing verdict take no notice of a dismissal.
-
-Each dismissal replaces the one before, so `detector.dismiss_before(detector.start())` undoes a mistake.
-
-**A dismissal doesn't hide an unbroken rise.** While the narrowest view's last 16 finished floors each rise from the one before faster than the tolerance, that stretch counts, whatever time you gave. So a steady leak that you mend and dismiss at once is reported for a block or two more. A dismissal that's dated ahead hides every other leak, until there are 16 finished floors from its date onward.
-
-**A dismissal that's dated ahead doesn't change the verdict.** While its time is in a later block of the first width than every reading, the verdict is what it would be with no dismissal. So it can be undecided for a leak that `current_leak` doesn't report. Once a reading reaches that block, the verdict heeds the dismissal too.
-
-## Verdicts
-The newest block is never judged, since its trough may be yet to come. The other floors get the one-sided Mann-Kendall test, with a tied pair counted against a climb, and the slope is the median of all their pairs' slopes (Theil-Sen).
-
-- **Climbing:** the floors pass the test.
-- **Level:** they don't, the slope's high bound is within the tolerance, the newest of them isn't a new high, no run of floors that ends with it passes the test by itself, at `:one_in_1000`, and there's no current leak, nor one that's hidden by a dismissal that's dated ahead. A falling floor is level too.
-- **Undecided:** anything else, including too few blocks.
-
-## Getting a true answer
-- **Let the readings see the troughs.** Take one just after each cleanup if you can. A block that misses the trough has garbage in its floor, and then more garbage looks like a leak. That includes a block that a pause in the readings cut short, and cleanups that get rarer as the peaks grow. While such a floor is the current floor, it can bring either projection's `earliest` forward, or make it `:reached`.
-- **Leave out a reading that failed,** and don't give a 0 or any other stand-in for it. The detector can't know that a reading is false, so a low one becomes the floor of every block that it's in. A few can hide a leak: with hourly readings, a 0 twice a day gets a real climb called level, with no current leak. A gap does no such harm, so long as each block that has readings still sees a trough.
-- **Don't add readings from the future.** Each one counts until a restart. One is enough to get a peak judged as a floor, and two can put the projection after their date and hide every current leak. Call `restart` if your clock turns out to have been ahead.
-- **Start after warm-up,** since a cache that's filling is a real climb. Make `block` span any daily cycle in the floor for the same reason.
-- **Each look is another chance of a false alarm.** Asked after every block of a record that grew to 4,096 first widths, about 1 healthy detector in 20 said climbing at some point with the default significance. It was 1 in 3 with `:one_in_100`.
-- **Undecided isn't an alarm.** With 64 blocks, about 3 looks in 100 at a healthy, noisy floor see what may be the start of a climb, and are undecided at any tolerance.
-- **The whole record votes.** A leak that begins late in a long record takes a good part of that record's age to be called climbing. It isn't seen at all for up to two blocks, which is weeks in a record that's a year old. And a climb that has ended goes on being called climbing. To know what's happening now, ask for `current_leak`.
-- **Plan by `earliest`.** `likely` follows all the floors of the whole record, or of the leak's stretch, so it's too late for a leak that began or sped up partway through them. The range widens toward a new pace once eight or more floors show it through their scatter, which with wide blocks can take weeks or months. So it can miss too, as the next section measures. If the floors show that the climb has slowed and may have stopped, `latest` is `end_of_calendar`.
-- **The projection is of the floor,** and assumes a straight line. The peaks reach the limit sooner, so leave room for them.
-
-## How late `earliest` can be
-`earliest` is no later than when either of these lines meets the limit:
-- One from the current floor, at the high bound of that projection's slope.
-- If the last eight finished floors each rise from the one before, one from the newest of them at their median slope. Those are the whole record's eight for `projection`, and the narrowest view's for `leak_projection`.
-
-**It's still often late just after a modest speed-up.** MEASUREMENTS.md has the figures. Eight blocks after the change, floors that scatter by less than they rise gave a late time in up to about 1 trial in 3, typically by 3 or 4 hours of the 92 that were left. With more scatter it was about 7 in 10, and by up to 84 hours. Leave a margin, and ask again as blocks finish.
+## Warnings
+- **Let the readings see the troughs,** by taking one just after each cleanup. A block that misses its trough, as when readings pause or cleanups get rarer, can look like a leak, bring `earliest` forward or make a projection `:reached`.
+- **Leave out a reading that failed.** A stand-in such as 0 becomes a floor, and a few of those can hide a leak.
+- **Don't add readings from the future.** One can get a peak judged as a floor, and two can delay a projection and hide every current leak. Restart if your clock was ahead.
+- **Declare every restart.** A program that keeps crashing can be called level if its restarts aren't declared.
+- **Start after warm-up, and make `block` span any daily cycle,** since both are real climbs. A clean leak takes about 12 blocks to find.
+- **Set the tolerance to about a twentieth of the floors' scatter per block.** At zero, most healthy months have a false leak (see MEASUREMENTS.md). Floors that wander, or take a step amid noise, need more.
+- **Each look is another chance of a false alarm.** Asked after every block, about 1 healthy record in 20 is called climbing at some point, and more at a looser significance.
+- **The whole record is slow to change.** A late leak can be called level at first, and takes a good part of the record's age to be called climbing. A climb that has ended goes on being called climbing.
+- **Plan by `earliest`, and leave a margin.** `likely` is too late for a leak that sped up, and just after a modest speed-up `earliest` often is too (see MEASUREMENTS.md). Projections assume a straight line, so a leak that keeps speeding up gets there before `earliest`. The peaks also get there before the floor does.
+- **Check your readings against the limit yourself.** Without a climb there's no projection, even if the floor is over the limit.
+- **An importer that says `must not panic` can't be released,** but one that says `must only panic explicitly` can.
 
 ## What's proved
-The values of the slopes and of the projected times are only tested, so a rule here that uses a slope takes it as it was worked out. And these rules are about the readings that you gave. They don't protect you from a block that missed its trough, from false low readings, or from readings dated in the future.
-
-**What's stored**
-- Each floor of the whole record is exactly the lowest accepted reading in its block, through any number of joins. Each block with a reading has one floor, and there are never more than `max_blocks`.
-- The whole record's width is `block`, doubled just often enough for the readings to fit in `max_blocks` blocks. Joining always leaves more than half that many floors, which is enough for a verdict.
-- The views have the widths given above. Each holds exactly the lowest accepted readings of its newest 33 blocks that have any, and no more.
-- A reading is refused exactly when it's from before the record began, and then nothing changes. After a restart, the detector is the same as a new one.
-- The order in which a record's readings arrive changes no answer. Nor does giving one twice.
-
-**Peaks**
-- Raising readings that aren't floors, in the whole record or in a view, changes no answer.
-- Raising readings that are floors only in a view doesn't change the whole record's slope, or whether it's climbing. By changing the current floor, it can change that record's `earliest` time or make its projection `:reached`, but it changes nothing else of that projection. It can also change the current leak, and so move the verdict between level and undecided.
-- If the readings never go under a flat baseline, and come back to it in each finished block of the whole record, no peaks can make the verdict climbing.
-- If they never go under a baseline that's flat or takes one step, and come back to it in each finished block of the first width, no peaks can make a current leak.
-
-**The verdict.** The floors here are the whole record's finished floors. In an old record, each may stand for days or weeks.
-- The verdict is climbing exactly when the floors pass the test, and level exactly as Verdicts says.
-- A trend's `blocks` and `pairs` are exactly those of the floors. It has a `slope` exactly when there are the 5, 6 or 8 floors that the significance needs, and until then it's undecided.
-- Floors that never rise are never climbing. Once there are enough of them they're level, unless there's a current leak, or one that's hidden by a dismissal that's dated ahead.
-- If there are eight or more floors and each is above the one before, the verdict is climbing.
-- Floors that end on a new high, or with eight that keep rising, are never called level, whatever came before.
-
-**The current leak**
-- There's a current leak exactly when a stretch meets the three conditions above, and isn't passed over for a dismissal. The one that's reported has the highest low bound, with ties settled as above.
-- That stretch always passes the significance test.
-- If the narrowest view's last 16 finished floors each rise from the one before faster than the tolerance, there's a current leak, whatever came before and whatever is dismissed. To allow for rounding, each has to beat the tolerance by more than a trillionth of it.
-
-**Projections**
-- `projection` gives an answer exactly when the verdict is climbing, and `leak_projection` exactly when there's a current leak. Otherwise they give none, **even if the floor is over the limit,** so check your readings against the limit yourself.
-- Neither says that there's time left when the current floor is at the limit or over it. An answer from `leak_projection` is `:reached` exactly when that floor is there. One from `projection` is `:reached` exactly when either that floor or the whole record's newest finished floor is, which can be weeks old.
-- Any other answer has its three times in order. No time is before the whole record's newest finished floor for `projection`, or the current floor for `leak_projection`.
-- `earliest` is never later than when a line from the current floor meets the limit, at the high bound of that projection's slope. Nor is it later than the line from the last eight finished floors, if they each rise. Working out where a line meets the limit is only tested.
-
-**Dismissing**
-- Dismissing changes no floor. Nor does it change the whole record's slope, its projection, or whether it's climbing.
-- A dismissal in a later block of the first width than every reading never changes the verdict.
-- A dismissal never gives you a current leak where there would be none without it.
-- If the current leak's stretch begins at or after the time that you give, that leak and its projection stay as they were. The exception is moving a dismissal back, which can bring back a stronger stretch.
-- A dismissal replaces the one before, and stays in force as readings are added. One at the record's start gives the same leak, projection and trend as none.
-
-**Panics**
-- Once you've built valid `Settings`, nothing in the package panics. That no call asks anything more of its arguments is only tested.
+These hold for the readings that you gave, whether or not those were true. proved.stet says where the claims are.
+- Each floor is exactly the lowest reading in its block, the number of floors is bounded, and blocks are joined no further than needed. The order of arrival changes no answer, and a restarted detector is the same as a new one.
+- Raising readings that aren't floors, of the whole record or of a view, changes no answer. If the readings come down to the same lowest value in every finished block and never go under it, no peaks can make a climbing verdict or a current leak.
+- The verdict and the current leak follow their rules exactly, given the slopes. NOTES.md has those rules in full.
+- A record of eight or more finished floors, each above the one before, is climbing. One that only ends with eight such floors is never level. A steep run is always a current leak, unless its pace is within a trillionth of the tolerance.
+- A time is projected only for a climb that passes the significance test, and never once the current floor is at the limit. The three times are in order. `earliest` is no later than the time worked out for a line from the current floor at the slope's high bound.
+- A dismissal never makes a current leak where there would be none without it. It changes no floor, nor the whole record's slope, its projection or whether it's climbing.
+- Once you've built valid `Settings`, nothing in the package panics.
 
 ## What's only tested
-- The slope and its bounds, and the projected times themselves, which are worked out in floats. tests/model.tests compares them with a model in exact fractions, on drawn records of up to 32 floors at uneven times. Slopes have to agree to 14 digits of their bounds, and times to a microsecond plus a trillionth of the time since the first floor. It does the same for the current leak and its projection, with and without a dismissal.
-- That the range holds the true time when the last eight finished floors are in a straight line, after any past. For the current leak, those are its stretch's last eight. See tests/true_time.tests. With scatter it can miss, as measured above.
-- The rates of false alarms, and how soon a leak is found or let go.
-- That a leak which begins late in a record is called climbing in the end. For its first ten blocks or so, it can be called level whenever the newest finished floor isn't a new high: under an older high, after a dip, or between the steps of a staircase. Heavy scatter or long steps make that last longer.
-- That the test's threshold gives the chance that it names. It's compared with the exact chance for up to 64 blocks, which assumes floors that scatter independently.
+- The slopes and the projected times themselves are worked out in floats, and compared with a model in exact fractions.
+- A projection holds the true time when the last eight floors that it's drawn from are in a straight line.
+- The significance test gives the chance that it names, if the floors scatter independently.
+- The rates of false alarms are measured, as is how soon a leak is found or let go.
+- No call asks more of its arguments than their types do.
