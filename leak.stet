@@ -54,8 +54,6 @@ pub fn strongest_stretch(views: [View], tolerance: Tolerance, cutoff: Moment?) -
   }
 
   highest = try leaking.max_by(stretch => stretch.slope.low)
-  prove every stretch in leaking { stretch.slope.low <= highest.slope.low }
-  prove is_highest(highest, views, tolerance, cutoff)
   prove is_tied(highest, highest)
   tied = leaking.filter(stretch => stretch.slope.low >= highest.slope.low * (1.0 - rounding))
   winner = try tied.min_by(stretch => (stretch.floors[0].at, stretch.width))

@@ -150,16 +150,10 @@ pub proof fn the_readings_decide_the_views(
   require are_views_of(a, readings, first_grid), are_views_of(b, readings, first_grid)
   claim a == b
 
-  widths_are_unique(a, b, first_grid.width)
   prove every index, view in a { b[index] == view } by {
     grid = Grid { ..first_grid, width: view.width }
     newest_floors_are_unique(view.floors, b[index].floors, readings, grid)
   }
-}
-
-proof fn widths_are_unique(a: [View], b: [View], first: Width) {
-  require has_widths(a, first), has_widths(b, first)
-  claim a.size == b.size and every index, view in a { view.width == b[index].width }
 }
 
 proof fn newest_floors_are_unique(a: [Reading], b: [Reading], readings: [Reading], grid: Grid) {

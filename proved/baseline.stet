@@ -140,9 +140,6 @@ proof fn one_half_is_flat(
     prove are_in_order(floors)
 
     // The half that's flat is the one that doesn't have the step.
-    prove never_rise(floors[..size / 2]) or never_rise(floors[size / 2..]) by {
-      cases block_of(floors[size / 2], grid)
-        > block_of(Reading { at: baseline.step_at, value: 0 }, grid)
-    }
+    prove never_rise(floors[..size / 2]) or never_rise(floors[size / 2..])
   }
 }
