@@ -2,7 +2,7 @@
 
 must not panic
 
-import ./pairs { Pairs, Significance, count_pairs, ends_in_climb, a_last_run_passes, passes_test }
+import ./pairs { Pairs, Significance, a_last_run_passes, count_pairs, ends_in_climb, passes_test }
 import ./record { Reading }
 import ./slope { Slope }
 
